@@ -1,0 +1,58 @@
+// Names that teachers type, and how they're compared.
+
+import unicode
+
+// Two spellings of a name have the same key if they differ only in case, in spacing, or in whether
+// a macron was typed as its own character. Macrons count, since keke and kēkē are different words.
+pub fn key(name: Str) -> Text { unicode.name_key(unicode.words(name).join(" ")) }
+
+pub table Kind | noun: Str {
+  setting      | "setting"
+  level        | "level"
+  ability      | "ability"
+}
+
+pub type NameProblem = blank(Kind) | repeated(Kind, Text) | unknown(Kind, Text)
+
+pub NameProblem is Shown {
+  fn text(self) -> Text {
+    match self {
+      :blank(kind) => "the {kind.noun} needs a name"
+      :repeated(kind, name) => "the {kind.noun} \"{name}\" is listed twice"
+      :unknown(kind, name) => "the {kind.noun} \"{name}\" isn't listed"
+    }
+  }
+}
+
+// The names of one kind, numbered from 0 in the order that they were added.
+pub type Index { kind: Kind, positions: Map<Text, Size> }
+
+pub fn Index.new(kind: Kind) -> Index { Index { kind, positions: Map() } }
+
+pub fn Index.of(kind: Kind, names: [Text]) -> Index {
+  var index = Index(kind)
+  for name in names { index.add(name) }
+  index
+}
+
+pub fn Index.add(edit self, name: Str) {
+  name_key = key(name)
+  if name_key.is_empty() { fail NameProblem.blank(@kind) }
+  if @positions.has(name_key) { fail NameProblem.repeated(@kind, name) }
+  @positions[name_key] = @positions.size
+}
+
+pub fn Index.position(self, name: Str) -> Size {
+  @positions.get(key(name)) else fail NameProblem.unknown(@kind, name)
+}
+
+test "case, spacing and the way that a macron is typed don't matter, but the macron does" {
+  levels = Index.of(:level, ["Te Kākano", "Te Māhuri"])
+  expect levels.position(" te  MA\u{304}HURI ") == 1
+  expect levels.position("Te Mahuri") fails NameProblem.unknown(:level, "Te Mahuri")
+}
+
+test "a name can't be blank or listed twice" {
+  expect Index.of(:setting, [" "]) fails NameProblem.blank(:setting)
+  expect Index.of(:setting, ["marae", "Marae"]) fails NameProblem.repeated(:setting, "Marae")
+}

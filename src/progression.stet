@@ -1,0 +1,137 @@
+// A community's progression, once it has been checked and its names have been looked up.
+
+import graph
+import json
+import ./definition { AbilityDefinition, Definition, Need, Positive }
+import ./names { Index }
+import ./skills { BySkill, Skill, by_skill }
+
+// A level's position in the progression. The lowest is 0.
+pub type Rank = Size
+
+pub data Level { rank: Rank, name: Text }
+
+pub data Ability {
+  name: Text,
+  description: Text,
+  skill: Skill,
+  level: Level,
+  need: Need,
+  may_be_inferred: Bool,
+  // Where the abilities that build on this one, directly or through others, are in its strand.
+  harder: List<Size> = [],
+}
+
+pub type Progression {
+  pub readonly settings: List<Text>,
+  pub readonly recent_days: Positive,
+  // Each skill's abilities, in the teachers' order.
+  pub readonly strands: BySkill<List<Ability>>,
+  setting_index: Index,
+  ability_index: Index,
+  abilities: List<Ability>,
+}
+
+pub type ProgressionProblem =
+  | too_few_settings(ability: Text)
+  | prerequisite_in_other_skill(ability: Text, prerequisite: Text)
+  | prerequisite_at_higher_level(ability: Text, prerequisite: Text)
+  | circular_prerequisites(abilities: List<Text>)
+
+pub ProgressionProblem is Shown {
+  fn text(self) -> Text {
+    match self {
+      :too_few_settings(ability) => "\"{ability}\" needs more settings than are listed"
+      :prerequisite_in_other_skill(ability, prerequisite) =>
+        "\"{ability}\" can't build on \"{prerequisite}\", which is in another skill"
+      :prerequisite_at_higher_level(ability, prerequisite) =>
+        "\"{ability}\" can't build on \"{prerequisite}\", which is at a higher level"
+      :circular_prerequisites(abilities) => "prerequisites go in a circle: {abilities.join(", ")}"
+    }
+  }
+}
+
+// Unknown fields are refused, so that a misspelled rule isn't silently ignored.
+pub fn Progression.from_json(source: [u8]) -> Progression {
+  Progression(json.decode_strict<Definition>(source))
+}
+
+pub fn Progression.new(definition: Definition) -> Progression {
+  setting_index = Index.of(:setting, definition.settings)
+  level_index = Index.of(:level, definition.levels.map(level => level.name))
+  ability_index = Index.of(:ability, definition.abilities.map(ability => ability.name))
+
+  var abilities = definition.abilities.map(written => resolve(written, definition, level_index))
+  prerequisites = definition.abilities.map(written => {
+    written.prerequisites.map(name => Int(ability_index.position(name)))
+  })
+
+  link_prerequisites(edit abilities, prerequisites)
+
+  Progression {
+    settings: definition.settings,
+    recent_days: definition.recent_days,
+    strands: by_skill(skill => abilities.filter(ability => ability.skill == skill)),
+    setting_index,
+    ability_index,
+    abilities,
+  }
+}
+
+// Returns the setting's name as the progression spells it.
+pub fn Progression.setting(self, name: Str) -> Str { @settings[@setting_index.position(name)] }
+
+pub fn Progression.ability(self, name: Str) -> read Ability {
+  @abilities[@ability_index.position(name)]
+}
+
+fn resolve(written: AbilityDefinition, definition: Definition, level_index: Index) -> Ability {
+  rank = level_index.position(written.level)
+  level = definition.levels[rank]
+  need = written.evidence else level.evidence else definition.evidence
+  if need.settings > definition.settings.size {
+    fail ProgressionProblem.too_few_settings(written.name)
+  }
+
+  Ability {
+    name: written.name,
+    description: written.description,
+    skill: written.skill,
+    level: Level { rank, name: level.name },
+    need,
+    may_be_inferred: written.may_be_inferred,
+  }
+}
+
+// Fills in each ability's `harder`, given the positions of each one's direct prerequisites.
+fn link_prerequisites(edit abilities: List<Ability>, prerequisites: [List<Int>]) {
+  for at, ability in abilities {
+    for simpler in prerequisites[at] { check_prerequisite(ability, abilities[simpler]) }
+  }
+
+  builds_on = graph.Graph.of_lists(prerequisites)
+  _ = builds_on.reverse_toposort() catch cycle {
+    fail ProgressionProblem.circular_prerequisites(cycle.nodes.map(at => abilities[at].name))
+  }
+
+  var strand_sizes = by_skill(_ => Size(0))
+  for at in 0..abilities.size {
+    edit place_in_strand = strand_sizes.at(abilities[at].skill)
+    for simpler, is_reached in builds_on.reached(prerequisites[at]) {
+      if is_reached { abilities[simpler].harder.push(place_in_strand) }
+    }
+
+    place_in_strand += 1
+  }
+}
+
+fn check_prerequisite(ability: Ability, prerequisite: Ability) {
+  // Inference follows prerequisites, so this would let one skill decide a level in another.
+  if prerequisite.skill != ability.skill {
+    fail ProgressionProblem.prerequisite_in_other_skill(ability.name, prerequisite.name)
+  }
+
+  if prerequisite.level.rank > ability.level.rank {
+    fail ProgressionProblem.prerequisite_at_higher_level(ability.name, prerequisite.name)
+  }
+}
