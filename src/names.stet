@@ -10,6 +10,9 @@ pub table Kind | noun: Str {
   setting      | "setting"
   level        | "level"
   ability      | "ability"
+  learner      | "learner"
+  occasion     | "occasion"
+  teacher      | "teacher"
 }
 
 pub type NameProblem = blank(Kind) | repeated(Kind, Text) | unknown(Kind, Text)

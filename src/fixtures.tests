@@ -1,0 +1,72 @@
+// A small office for the tests to share.
+
+import time
+import ./definition { AbilityDefinition, Definition, LevelDefinition, Need }
+import ./evidence { Occasion, Outcome }
+import ./progression { Progression }
+import ./records { Observation, Records }
+
+pub const today = time.Date { year: 2027, month: 1, day: 7 }
+
+pub fn days_ago(days: Int) -> time.Date { today.plus_days(-days) else panic("no such date") }
+
+// Speaking has a chain of prerequisites, reading has no abilities, and writing skips a level.
+pub fn sample_definition() -> Definition {
+  Definition {
+    settings: ["class", "marae", "home"],
+    recent_days: 100,
+    evidence: Need { occasions: 2, settings: 2 },
+    levels: [
+      LevelDefinition { name: "tahi", evidence: Need { occasions: 2, settings: 1 } },
+      LevelDefinition { name: "rua" },
+      LevelDefinition { name: "toru" },
+    ],
+    abilities: [
+      AbilityDefinition { name: "hear", skill: :listening, level: "tahi", may_be_inferred: true },
+      AbilityDefinition {
+        name: "follow",
+        skill: :listening,
+        level: "rua",
+        prerequisites: ["hear"],
+      },
+      AbilityDefinition { name: "greet", skill: :speaking, level: "tahi", may_be_inferred: true },
+      AbilityDefinition { name: "chat", skill: :speaking, level: "rua", prerequisites: ["greet"] },
+      AbilityDefinition { name: "orate", skill: :speaking, level: "toru", prerequisites: ["chat"] },
+      AbilityDefinition { name: "spell", skill: :writing, level: "tahi" },
+      AbilityDefinition { name: "compose", skill: :writing, level: "toru" },
+    ],
+  }
+}
+
+pub fn occasion_at(setting: Str, age: Int) -> Occasion {
+  Occasion { name: "{setting} {age}", date: days_ago(age), setting }
+}
+
+// An observation of Hēmi, `age` days ago.
+pub data Seen { ability: Text, outcome: Outcome, setting: Text, age: Int, teacher: Text }
+
+pub fn shown(ability: Str, setting: Str, age: Int, teacher: Str = "Mere") -> Seen {
+  Seen { ability, outcome: :shown, setting, age, teacher }
+}
+
+pub fn not_yet(ability: Str, setting: Str, age: Int, teacher: Str = "Mere") -> Seen {
+  Seen { ability, outcome: :not_yet, setting, age, teacher }
+}
+
+pub fn records_of(all_seen: [Seen]) -> Records {
+  var office = Records(Progression(sample_definition())), listed = Set<Text>()
+  office.add_learner("Hēmi")
+  for seen in all_seen {
+    occasion = occasion_at(seen.setting, seen.age)
+    if listed.add(occasion.name) { office.add_occasion(occasion) }
+    office.observe(Observation {
+      learner: "Hēmi",
+      ability: seen.ability,
+      outcome: seen.outcome,
+      occasion: occasion.name,
+      teacher: seen.teacher,
+    })
+  }
+
+  office
+}
