@@ -117,6 +117,7 @@ fn link_prerequisites(edit abilities: List<Ability>, prerequisites: [List<Int>])
   var strand_sizes = by_skill(_ => Size(0))
   for at in 0..abilities.size {
     edit place_in_strand = strand_sizes.at(abilities[at].skill)
+
     // allow(slow-guard): the search itself visits more than the check of where it starts.
     for simpler, is_reached in builds_on.reached(prerequisites[at]) {
       if is_reached { abilities[simpler].harder.push(place_in_strand) }
