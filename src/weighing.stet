@@ -96,3 +96,6 @@ pub fn Weighing.standing(self) -> List<Piece> {
 pub fn Weighing.is_unanimous(self) -> Bool {
   @decision is some(decided) and @standing().all(piece => piece.outcome() == decided.outcome)
 }
+
+// Whether any teacher has recently recorded "not yet".
+pub fn Weighing.has_doubt(self) -> Bool { @recent.any(piece => not piece.not_yet_by.is_empty()) }

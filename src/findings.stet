@@ -1,0 +1,103 @@
+// What is known of each ability in one skill, from its own evidence and from harder abilities.
+
+import time
+import ./evidence { Piece }
+import ./progression { Ability, Level }
+import ./records { History }
+import ./weighing { Weighing, Window, is_enough, weigh }
+
+// An ability that's held counts toward a level. Only `not_yet` counts against one.
+pub table Status | label: Str     | is_held: Bool {
+  unobserved     | "not observed" | false
+  out_of_date    | "out of date"  | false
+  undecided      | "undecided"    | false
+  not_yet        | "not yet"      | false
+  shown          | "shown"        | true
+  inferred       | "inferred"     | true
+}
+
+pub data Finding {
+  ability: Text,
+  level: Level,
+  status: Status,
+  inferred_from: Text?,
+  // Whether the status needs no more observations to confirm it.
+  is_settled: Bool,
+  // The recent occasions, oldest first.
+  evidence: List<Piece>,
+}
+
+// A harder ability that its own evidence shows, from the date `since` onward.
+data Source { ability: Text, since: time.Date }
+
+pub fn pieces_of(history: History, ability: Ability) -> List<Piece> {
+  seen = history.get(ability.name) else return []
+  seen.pieces.values()
+}
+
+// What each status guarantees about the ability's own evidence.
+pub spec fn is_supported(
+  finding: Finding,
+  ability: Ability,
+  pieces: [Piece],
+  window: Window,
+) -> Bool {
+  (finding.inferred_from is not none) == (finding.status is :inferred) and match finding.status {
+    :shown => is_enough(pieces, :shown, ability.need, window)
+    :not_yet => is_enough(pieces, :not_yet, ability.need, window)
+    :inferred => ability.may_be_inferred and every piece in pieces {
+      if window.has(piece.occasion.date) { piece.not_yet_by.is_empty() }
+    }
+    else => true
+  }
+}
+
+// Returns a finding for each of a skill's abilities, in the same order.
+pub fn find_all(strand: [Ability], history: History, window: Window) -> List<Finding> {
+  claim result.size == strand.size
+  claim every at, ability in strand {
+    result[at].ability == ability.name
+      and result[at].level == ability.level
+      and is_supported(result[at], ability, pieces_of(history, ability), window)
+  }
+
+  weighings = strand.map(ability => weigh(pieces_of(history, ability), ability.need, window))
+  List.filled_by(strand.size, at => {
+    find(strand[at], weighings[at], latest_source(strand[at], strand, weighings))
+  })
+}
+
+fn find(ability: Ability, weighing: Weighing, source: Source?) -> Finding {
+  status = status_of(ability, weighing, source)
+  Finding {
+    ability: ability.name,
+    level: ability.level,
+    status,
+    inferred_from: if status is :inferred { source?.ability } else { none },
+    is_settled: status is :inferred or weighing.is_unanimous(),
+    evidence: weighing.recent,
+  }
+}
+
+fn status_of(ability: Ability, weighing: Weighing, source: Source?) -> Status {
+  match weighing.decision?.outcome {
+    some(:shown) => :shown
+    some(:not_yet) => :not_yet
+    // An inference never overrides what a teacher has seen.
+    none if ability.may_be_inferred and source is not none and not weighing.has_doubt() => :inferred
+    none if not weighing.recent.is_empty() => :undecided
+    none if weighing.has_older => :out_of_date
+    none => :unobserved
+  }
+}
+
+// Of the harder abilities that are shown, returns the one with the newest deciding evidence.
+fn latest_source(ability: Ability, strand: [Ability], weighings: [Weighing]) -> Source? {
+  sources = ability.harder.filter_map(at => {
+    decided = try weighings[at].decision
+    if decided.outcome is not :shown { return none }
+    Source { ability: strand[at].name, since: decided.since }
+  })
+
+  sources.max_by(source => source.since)
+}

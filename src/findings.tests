@@ -1,0 +1,43 @@
+import ./fixtures { Seen, not_yet, records_of, shown, today }
+
+// Returns the findings for greet, chat and orate, each of which builds on the one before.
+fn speaking(seen: [Seen]) -> List<Finding> {
+  office = records_of(seen)
+  window = Window { today, recent_days: office.progression.recent_days }
+  find_all(office.progression.strands.speaking, office.learner("Hēmi").histories.speaking, window)
+}
+
+fn statuses(seen: [Seen]) -> List<Status> { speaking(seen).map(finding => finding.status) }
+
+const orates = [shown("orate", "marae", 20), shown("orate", "class", 10)]
+
+test "no evidence, old evidence and too little evidence are told apart, and none is a failure" {
+  seen = [not_yet("chat", "class", 101), not_yet("chat", "home", 102), not_yet("orate", "class", 1)]
+  expect statuses(seen) == [:unobserved, :out_of_date, :undecided]
+}
+
+test "failing a prerequisite says nothing about the abilities that build on it" {
+  seen = [not_yet("greet", "class", 1), not_yet("greet", "class", 2)]
+  expect statuses(seen) == [:not_yet, :unobserved, :unobserved]
+}
+
+test "three teachers at one occasion aren't two occasions" {
+  seen = ["Mere", "Tama", "Ana"].map(teacher => shown("greet", "class", 1, teacher))
+  expect statuses(seen)[0] == :undecided
+}
+
+test "a simpler ability is inferred only where that's permitted, and names its source" {
+  expect statuses(orates) == [:inferred, :unobserved, :shown]
+  expect speaking(orates)[0].inferred_from == "orate"
+}
+
+test "nothing is inferred from an ability that has too little evidence" {
+  expect statuses([shown("chat", "class", 1)]) == [:unobserved, :undecided, :unobserved]
+}
+
+test "an ability's own evidence comes before an inference" {
+  expect statuses(orates + [shown("greet", "class", 1)])[0] == :inferred
+  expect statuses(orates + [shown("greet", "class", 1), shown("greet", "class", 2)])[0] == :shown
+  expect statuses(orates + [not_yet("greet", "class", 100)])[0] == :undecided
+  expect statuses(orates + [not_yet("greet", "class", 101)])[0] == :inferred
+}
