@@ -1,6 +1,7 @@
 // What is known of each ability in one skill, from its own evidence and from harder abilities.
 
 import time
+import ./contradictions { Contradiction }
 import ./evidence { Piece }
 import ./progression { Ability, Level }
 import ./records { History }
@@ -23,6 +24,7 @@ pub data Finding {
   inferred_from: Text?,
   // Whether the status needs no more observations to confirm it.
   is_settled: Bool,
+  contradictions: List<Contradiction>,
   // The recent occasions, oldest first.
   evidence: List<Piece>,
 }
@@ -74,7 +76,9 @@ fn find(ability: Ability, weighing: Weighing, source: Source?) -> Finding {
     level: ability.level,
     status,
     inferred_from: if status is :inferred { source?.ability } else { none },
-    is_settled: status is :inferred or weighing.is_unanimous(),
+    is_settled: status is :inferred
+      or weighing.is_unanimous() and not is_overtaken(weighing, source),
+    contradictions: contradictions.flag(weighing, source?.ability),
     evidence: weighing.recent,
   }
 }
@@ -89,6 +93,12 @@ fn status_of(ability: Ability, weighing: Weighing, source: Source?) -> Status {
     none if weighing.has_older => :out_of_date
     none => :unobserved
   }
+}
+
+// A "not yet" is worth another look if a harder ability has been shown since.
+fn is_overtaken(weighing: Weighing, source: Source?) -> Bool {
+  (some(decided), some(harder)) = (weighing.decision, source) else return false
+  decided.outcome is :not_yet and decided.since <= harder.since
 }
 
 // Of the harder abilities that are shown, returns the one with the newest deciding evidence.

@@ -1,4 +1,5 @@
-import ./fixtures { Seen, not_yet, records_of, shown, today }
+import ./contradictions { Harder, Slip }
+import ./fixtures { Seen, not_yet, occasion_at, records_of, shown, today }
 
 // Returns the findings for greet, chat and orate, each of which builds on the one before.
 fn speaking(seen: [Seen]) -> List<Finding> {
@@ -40,4 +41,35 @@ test "an ability's own evidence comes before an inference" {
   expect statuses(orates + [shown("greet", "class", 1), shown("greet", "class", 2)])[0] == :shown
   expect statuses(orates + [not_yet("greet", "class", 100)])[0] == :undecided
   expect statuses(orates + [not_yet("greet", "class", 101)])[0] == :inferred
+}
+
+test "teachers who disagree are flagged, until later evidence decides the ability" {
+  disputed = [shown("greet", "class", 9, "Mere"), not_yet("greet", "class", 9, "Tama")]
+  piece = Piece { occasion: occasion_at("class", 9), shown_by: ["Mere"], not_yet_by: ["Tama"] }
+  expect speaking(disputed)[0].contradictions == [:teachers_disagree(piece)]
+
+  later = speaking(disputed + [shown("greet", "class", 2), shown("greet", "class", 1)])[0]
+  expect later.contradictions.is_empty() and later.is_settled
+}
+
+test "not showing an ability after showing it is flagged, but learning isn't" {
+  slip = Slip { shown: occasion_at("marae", 5), not_yet: occasion_at("class", each(1, 5)) }
+  age = time.days_between(slip.not_yet.date, today)
+  expect speaking([shown("greet", "marae", 5), not_yet("greet", "class", age)])[0].contradictions
+    == [:slipped(slip)]
+  expect speaking([not_yet("greet", "class", 6), shown("greet", "marae", 5)])[0].contradictions
+    .is_empty()
+}
+
+test "a doubted prerequisite of a shown ability is flagged, and is settled by looking again" {
+  flagged: List<Contradiction> = [:harder_shown(Harder { ability: "orate" })]
+  before = speaking(orates + [not_yet("greet", "class", 31), not_yet("greet", "class", 30)])[0]
+  expect before.status == :not_yet and before.contradictions == flagged and not before.is_settled
+
+  after = speaking(orates + [not_yet("greet", "class", 2), not_yet("greet", "class", 1)])[0]
+  expect after.status == :not_yet and after.contradictions == flagged and after.is_settled
+}
+
+test "a prerequisite that nobody has observed contradicts nothing" {
+  expect speaking(orates).all(finding => finding.contradictions.is_empty())
 }
