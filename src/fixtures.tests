@@ -3,6 +3,7 @@
 import time
 import ./definition { AbilityDefinition, Definition, LevelDefinition, Need }
 import ./evidence { Occasion, Outcome }
+import ./placement { Placement, place }
 import ./progression { Progression }
 import ./records { Observation, Records }
 
@@ -69,4 +70,14 @@ pub fn records_of(all_seen: [Seen]) -> Records {
   }
 
   office
+}
+
+pub fn placed(seen: [Seen]) -> Placement {
+  office = records_of(seen)
+  place(office.progression, office.learner("Hēmi"), today)
+}
+
+// Enough evidence to decide any of the sample's abilities.
+pub fn decided(ability: Str, outcome: Outcome) -> List<Seen> {
+  [Seen { ..shown(ability, "class", 20), outcome }, Seen { ..shown(ability, "marae", 10), outcome }]
 }

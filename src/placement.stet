@@ -1,0 +1,60 @@
+// The library's entry point, which places a learner on the progression.
+
+import time
+import ./findings { find_all, is_supported, pieces_of }
+import ./levels { SkillProfile, profile_skill }
+import ./progression { Progression }
+import ./records { Learner }
+import ./skills { BySkill, Skill, by_skill }
+import ./weighing { Window }
+
+pub data Placement { learner: Text, on: time.Date, skills: BySkill<SkillProfile> }
+
+// Places the learner as of the day `on`. Occasions after that day are left out.
+pub fn place(progression: Progression, learner: Learner, on: time.Date) -> Placement {
+  // Each ability is reported with a status that its own evidence supports.
+  claim every skill: Skill {
+    found = result.skills.at(skill).abilities
+    found.size == progression.strands.at(skill).size
+      and every at, ability in progression.strands.at(skill) {
+        pieces = pieces_of(learner.histories.at(skill), ability)
+        is_supported(found[at], ability, pieces, Window {
+          today: on,
+          recent_days: progression.recent_days,
+        })
+      }
+  }
+
+  // An ability that nobody has observed is never reported as failed, or as shown.
+  claim every skill: Skill {
+    every at, ability in progression.strands.at(skill) {
+      if not learner.histories.at(skill).has(ability.name) {
+        result.skills.at(skill).abilities[at].status is not :not_yet | :shown
+      }
+    }
+  }
+
+  window = Window { today: on, recent_days: progression.recent_days }
+  skills = by_skill(skill => {
+    profile_skill(find_all(progression.strands.at(skill), learner.histories.at(skill), window))
+  })
+
+  Placement { learner: learner.name, on, skills }
+}
+
+// Two learners with the same history in a skill get the same profile in it, whatever their others.
+pub proof fn skills_are_separate(
+  progression: Progression,
+  one: Learner,
+  other: Learner,
+  skill: Skill,
+  on: time.Date,
+) {
+  require identical(one.histories.at(skill), other.histories.at(skill))
+
+  claim if place(progression, one, on) returns first {
+    if place(progression, other, on) returns second {
+      first.skills.at(skill) == second.skills.at(skill)
+    }
+  }
+}
