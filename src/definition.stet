@@ -1,7 +1,7 @@
 // A progression as its teachers write it, in JSON or in code. progression.stet checks it.
 
 import json { Json }
-import ./skills { Skill }
+import ./skills { BySkill, Skill }
 
 pub type Positive = Int where it >= 1
 
@@ -14,6 +14,7 @@ pub data Definition {
   evidence: Need,
   levels: List<LevelDefinition>,  // The lowest comes first.
   abilities: List<AbilityDefinition>,
+  classes: List<ClassDefinition> = [],  // A learner is offered the last one whose needs they meet.
 }
 
 pub Definition is Json
@@ -30,3 +31,6 @@ pub data AbilityDefinition {
   may_be_inferred: Bool = false,
   evidence: Need? = none,  // This replaces the level's.
 }
+
+// `needs` names the lowest level for each skill that matters to the class.
+pub data ClassDefinition { name: Text, needs: BySkill<Text?> }

@@ -1,11 +1,12 @@
 // A small office for the tests to share.
 
 import time
-import ./definition { AbilityDefinition, Definition, LevelDefinition, Need }
+import ./definition { AbilityDefinition, ClassDefinition, Definition, LevelDefinition, Need }
 import ./evidence { Occasion, Outcome }
 import ./placement { Placement, place }
 import ./progression { Progression }
 import ./records { Observation, Records }
+import ./skills { BySkill }
 
 pub const today = time.Date { year: 2027, month: 1, day: 7 }
 
@@ -36,7 +37,20 @@ pub fn sample_definition() -> Definition {
       AbilityDefinition { name: "spell", skill: :writing, level: "tahi" },
       AbilityDefinition { name: "compose", skill: :writing, level: "toru" },
     ],
+    classes: [
+      class_needing("beginners"),
+      class_needing("listeners", listening: "rua"),
+      class_needing("speakers", listening: "rua", speaking: "rua"),
+    ],
   }
+}
+
+pub fn class_needing(
+  name: Str,
+  listening: Text? = none,
+  speaking: Text? = none,
+) -> ClassDefinition {
+  ClassDefinition { name, needs: BySkill { listening, speaking, reading: none, writing: none } }
 }
 
 pub fn occasion_at(setting: Str, age: Int) -> Occasion {

@@ -10,6 +10,7 @@ pub table Kind | noun: Str {
   setting      | "setting"
   level        | "level"
   ability      | "ability"
+  class        | "class"
   learner      | "learner"
   occasion     | "occasion"
   teacher      | "teacher"

@@ -1,6 +1,7 @@
 // The library's entry point, which places a learner on the progression.
 
 import time
+import ./classes { ClassSuggestion }
 import ./findings { find_all, is_supported, pieces_of }
 import ./levels { SkillProfile, profile_skill }
 import ./progression { Progression }
@@ -8,7 +9,12 @@ import ./records { Learner }
 import ./skills { BySkill, Skill, by_skill }
 import ./weighing { Window }
 
-pub data Placement { learner: Text, on: time.Date, skills: BySkill<SkillProfile> }
+pub data Placement {
+  learner: Text,
+  on: time.Date,
+  skills: BySkill<SkillProfile>,
+  class: ClassSuggestion,
+}
 
 // Places the learner as of the day `on`. Occasions after that day are left out.
 pub fn place(progression: Progression, learner: Learner, on: time.Date) -> Placement {
@@ -34,12 +40,24 @@ pub fn place(progression: Progression, learner: Learner, on: time.Date) -> Place
     }
   }
 
+  // Each level, and then the class, follows from those statuses.
+  claim every skill: Skill {
+    result.skills.at(skill) == profile_skill(result.skills.at(skill).abilities)
+  }
+
+  claim result.class == classes.suggest(progression.classes, result.skills)
+
   window = Window { today: on, recent_days: progression.recent_days }
   skills = by_skill(skill => {
     profile_skill(find_all(progression.strands.at(skill), learner.histories.at(skill), window))
   })
 
-  Placement { learner: learner.name, on, skills }
+  Placement {
+    learner: learner.name,
+    on,
+    skills,
+    class: classes.suggest(progression.classes, skills),
+  }
 }
 
 // Two learners with the same history in a skill get the same profile in it, whatever their others.

@@ -2,7 +2,7 @@
 
 import graph
 import json
-import ./definition { AbilityDefinition, Definition, Need, Positive }
+import ./definition { AbilityDefinition, ClassDefinition, Definition, Need, Positive }
 import ./names { Index }
 import ./skills { BySkill, Skill, by_skill }
 
@@ -22,11 +22,15 @@ pub data Ability {
   harder: List<Size> = [],
 }
 
+pub data Requirement { skill: Skill, level: Level }
+pub data Class { name: Text, requirements: List<Requirement> }
+
 pub type Progression {
   pub readonly settings: List<Text>,
   pub readonly recent_days: Positive,
   // Each skill's abilities, in the teachers' order.
   pub readonly strands: BySkill<List<Ability>>,
+  pub readonly classes: List<Class>,
   setting_index: Index,
   ability_index: Index,
   abilities: List<Ability>,
@@ -37,6 +41,8 @@ pub type ProgressionProblem =
   | prerequisite_in_other_skill(ability: Text, prerequisite: Text)
   | prerequisite_at_higher_level(ability: Text, prerequisite: Text)
   | circular_prerequisites(abilities: List<Text>)
+  | class_needs_empty_level(class: Text, skill: Skill, level: Text)
+  | class_hidden(class: Text, later: Text)
 
 pub ProgressionProblem is Shown {
   fn text(self) -> Text {
@@ -47,6 +53,10 @@ pub ProgressionProblem is Shown {
       :prerequisite_at_higher_level(ability, prerequisite) =>
         "\"{ability}\" can't build on \"{prerequisite}\", which is at a higher level"
       :circular_prerequisites(abilities) => "prerequisites go in a circle: {abilities.join(", ")}"
+      :class_needs_empty_level(class, skill, level) =>
+        "\"{class}\" needs \"{level}\", which has no {skill.name} abilities"
+      :class_hidden(class, later) =>
+        "\"{class}\" would never be suggested, since \"{later}\" comes later and needs no more"
     }
   }
 }
@@ -68,10 +78,15 @@ pub fn Progression.new(definition: Definition) -> Progression {
 
   link_prerequisites(edit abilities, prerequisites)
 
+  _ = Index.of(:class, definition.classes.map(class => class.name))
+  classes = definition.classes.map(written => resolve_class(written, abilities, level_index))
+  check_class_order(classes)
+
   Progression {
     settings: definition.settings,
     recent_days: definition.recent_days,
     strands: by_skill(skill => abilities.filter(ability => ability.skill == skill)),
+    classes,
     setting_index,
     ability_index,
     abilities,
@@ -136,4 +151,32 @@ fn check_prerequisite(ability: Ability, prerequisite: Ability) {
   if prerequisite.level.rank > ability.level.rank {
     fail ProgressionProblem.prerequisite_at_higher_level(ability.name, prerequisite.name)
   }
+}
+
+fn resolve_class(written: ClassDefinition, abilities: [Ability], level_index: Index) -> Class {
+  var requirements = List<Requirement>()
+  for skill in Skill.all {
+    name = written.needs.at(skill) else continue
+    rank = level_index.position(name)
+    ability = abilities.first_where(
+      ability => ability.skill == skill and ability.level.rank == rank
+    ) else fail ProgressionProblem.class_needs_empty_level(written.name, skill, name)
+    requirements.push(Requirement { skill, level: ability.level })
+  }
+
+  Class { name: written.name, requirements }
+}
+
+// If classes were listed from the most advanced down, everyone would be sent to the beginners'.
+fn check_class_order(classes: [Class]) {
+  for at, class in classes {
+    later = classes[at + 1..].first_where(other => needs_no_more(other, class)) else continue
+    fail ProgressionProblem.class_hidden(class.name, later.name)
+  }
+}
+
+fn needs_no_more(class: Class, than: Class) -> Bool {
+  class.requirements.all(needed => {
+    than.requirements.any(met => met.skill == needed.skill and met.level.rank >= needed.level.rank)
+  })
 }

@@ -1,4 +1,5 @@
 import ./definition { LevelDefinition }
+import ./fixtures { class_needing, sample_definition }
 import ./names { NameProblem }
 
 fn defined(abilities: [AbilityDefinition]) -> Definition {
@@ -83,4 +84,17 @@ test "JSON with a misspelled field, or a need for no evidence, is refused" {
     path: "evidence.occasions",
     ..,
   }
+}
+
+test "a class that could never be suggested is refused" {
+  sample = sample_definition()
+  expect Progression(Definition {
+    ..sample,
+    classes: sample.classes.reversed(),
+  }) fails ProgressionProblem.class_hidden("speakers", "listeners")
+
+  expect Progression(Definition {
+    ..sample,
+    classes: [class_needing("top", listening: "toru")],
+  }) fails ProgressionProblem.class_needs_empty_level("top", :listening, "toru")
 }
