@@ -27,7 +27,9 @@ pub fn suggest(classes: [Class], skills: BySkill<SkillProfile>) -> ClassSuggesti
 
   chosen = classes.find_last_where(class => meets_needs(class, skills))
   relied_on = if chosen is some(at) { findings_needed(classes[at], skills) } else { [] }
-  could_move_to = possible_later(classes, skills).map(class => class.name)
+  could_move_to = still_open(classes, skills)
+    .filter(class => not meets_needs(class, skills))
+    .map(class => class.name)
   ClassSuggestion {
     name: chosen.map(at => classes[at].name),
     rests_on_inference: relied_on.any(finding => finding.status is :inferred),
@@ -44,9 +46,9 @@ fn meets_needs(class: Class, skills: BySkill<SkillProfile>) -> Bool {
   class.requirements.all(needed => reaches(skills.at(needed.skill).level, needed.level.rank))
 }
 
-// The classes after the suggested one that the evidence doesn't rule out.
-pub fn possible_later(classes: [Class], skills: BySkill<SkillProfile>) -> List<Class> {
-  first = classes.find_last_where(class => meets_needs(class, skills)).map(at => at + 1) else 0
+// The suggested class, and the later ones that the evidence doesn't rule out.
+pub fn still_open(classes: [Class], skills: BySkill<SkillProfile>) -> List<Class> {
+  first = classes.find_last_where(class => meets_needs(class, skills)) else 0
   classes[first..].filter(class => {
     class.requirements.all(
       needed => reaches(skills.at(needed.skill).could_reach, needed.level.rank)

@@ -7,6 +7,7 @@ import ./levels { SkillProfile, profile_skill }
 import ./progression { Progression }
 import ./records { Learner }
 import ./skills { BySkill, Skill, by_skill }
+import ./suggestions { Suggestion }
 import ./weighing { Window }
 
 pub data Placement {
@@ -14,6 +15,7 @@ pub data Placement {
   on: time.Date,
   skills: BySkill<SkillProfile>,
   class: ClassSuggestion,
+  observe_next: List<Suggestion>,
 }
 
 // Places the learner as of the day `on`. Occasions after that day are left out.
@@ -57,6 +59,7 @@ pub fn place(progression: Progression, learner: Learner, on: time.Date) -> Place
     on,
     skills,
     class: classes.suggest(progression.classes, skills),
+    observe_next: suggestions.suggest(progression, skills),
   }
 }
 
