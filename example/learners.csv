@@ -1,0 +1,4 @@
+learner
+Hēmi
+Aroha
+Wiremu
