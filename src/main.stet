@@ -5,6 +5,7 @@ import io
 import system
 import time
 import zone
+import ./names { NameProblem }
 import ./placement { place }
 import ./progression { Progression }
 import ./records { Records }
@@ -15,10 +16,13 @@ import ./sheets
 // learners.csv, occasions.csv and observations.csv.
 data Options {
   folder: cli.File,
+  learner: Text?,  // show this learner's profile, and what to observe next
   on: time.Date?,  // place learners as of this day, and not today
 }
 
-Options is cli.Cli { folder as "FOLDER", on as "--on DATE" }
+Options is cli.Cli {
+  folder as "FOLDER", learner as "--learner NAME", on as "--on DATE"
+}
 
 data Refusal { message: Text }
 
@@ -42,8 +46,13 @@ fn local_today() -> time.Date { zone.local(system.time_zone()).to_local(Clock.no
 fn run(options: Options) {
   office = load(options.folder.path())
   on = options.on else local_today()
-  placements = office.learners.map(learner => place(office.progression, learner, on))
-  io.with_stdout(add => add(report.roster(placements)))
+  output = if options.learner is some(name) {
+    report.profile(place(office.progression, office.learner(name), on))
+  } else {
+    report.roster(office.learners.map(learner => place(office.progression, learner, on)))
+  }
+
+  io.with_stdout(add => add(output))
 }
 
 fn main() -> u8 {
@@ -51,6 +60,7 @@ fn main() -> u8 {
   run(options) catch e {
     return match e {
       Refusal(refusal) => io.report(1, "placement: {system.unquoted_line(refusal.message)}")
+      NameProblem(problem) => io.report(1, "placement: {system.unquoted_line("{problem}")}")
       else => io.report(2, "placement: {e}")
     }
   }

@@ -26,6 +26,46 @@ test "the roster has each learner's levels and class" with scenarios {
   })
 }
 
+test "a profile has the evidence, the contradictions and what to observe next" with scenarios {
+  profile = """
+    Hēmi, as of 2027-01-07
+    class: Kōrero Mai, partly inferred, not settled; could be Whakawhiti Kōrero or Rumaki
+
+    listening: Māhuri, partly inferred
+      Kākano   hears greetings       inferred  from "follows elders"
+      Pihinga  follows conversation  inferred  from "follows elders"
+      Māhuri   follows elders        shown     shown ×3 (marae, home)
+
+    speaking: Kākano, not settled; could be up to Māhuri
+      Kākano   greets         shown         shown ×2 (class)
+      Kākano   gives pepeha   shown         shown ×1 (class)
+      Pihinga  converses      undecided     not yet ×1 (class); disputed ×1 (marae)
+      Māhuri   tells a story  not observed
+
+    reading: no level yet, not settled; could be up to Pihinga
+      Kākano   reads signs  out of date
+      Pihinga  reads pānui  not observed
+
+    writing: no level yet, not settled; could be up to Pihinga
+      Kākano   writes words     not observed
+      Pihinga  writes messages  not observed
+
+    contradictions
+      converses  at December hui, Tama recorded shown but Mere recorded not yet
+
+    observe next
+      converses     settles a contradiction  2 occasions, covering 2 of: class, marae, home
+      reads signs   settles the class        2 occasions
+      writes words  settles the level        2 occasions
+
+    """
+  with_example(() => {
+    expect run_command("office --on 2027-01-07 --learner hēmi") == CommandResult { stdout: profile }
+    expect run_command("office --learner Hemi")
+      == CommandResult { exit_code: 1, stderr: "placement: the learner \"Hemi\" isn't listed\n" }
+  })
+}
+
 test "a mistake in the records names its file and line, and places nobody" with scenarios {
   with_example(() => {
     write_file("office/learners.csv", "learner\nHemi\n")

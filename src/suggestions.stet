@@ -73,7 +73,14 @@ fn reason_for(finding: Finding, skill: Skill, open_classes: [Class]) -> Reason {
 fn plan(ability: Ability, finding: Finding, settles: Reason, settings: [Text]) -> Suggestion {
   so_far = latest_showings(finding.evidence)
   tried = Set.of(so_far.map(piece => piece.occasion.setting))
-  new_settings = max(ability.need.settings - tried.size, 0)
+
+  // If one setting is enough, any occasion provides it.
+  new_settings = if ability.need.settings == 1 {
+    0
+  } else {
+    max(ability.need.settings - tried.size, 0)
+  }
+
   Suggestion {
     skill: ability.skill,
     ability: ability.name,

@@ -33,6 +33,7 @@ test "a suggestion says how many occasions are missing, and in which settings" {
   expect still_needed("chat", greets) == (2, 2, ["class", "marae", "home"])
   expect still_needed("chat", greets + [shown("chat", "class", 2), shown("chat", "class", 1)])
     == (1, 1, ["marae", "home"])
+  expect still_needed("greet", []) == (2, 0, ["class", "marae", "home"])
   expect still_needed("greet", [shown("greet", "class", 1)]) == (1, 0, ["marae", "home"])
 }
 
