@@ -16,6 +16,8 @@ pub data Placement {
   skills: BySkill<SkillProfile>,
   class: ClassSuggestion,
   observe_next: List<Suggestion>,
+  // The occasions that were left out because they're after `on`, perhaps through a mistyped date.
+  later_occasions: List<Text>,
 }
 
 // Places the learner as of the day `on`. Occasions after that day are left out.
@@ -60,7 +62,21 @@ pub fn place(progression: Progression, learner: Learner, on: time.Date) -> Place
     skills,
     class: classes.suggest(progression.classes, skills),
     observe_next: suggestions.suggest(progression, skills),
+    later_occasions: occasions_after(learner, on),
   }
+}
+
+fn occasions_after(learner: Learner, on: time.Date) -> List<Text> {
+  var later = Set<Text>()
+  for skill in Skill.all {
+    for _, seen in learner.histories.at(skill) {
+      for name, piece in seen.pieces {
+        if piece.occasion.date > on { _ = later.add(name) }
+      }
+    }
+  }
+
+  later.keys().sorted()
 }
 
 // Two learners with the same history in a skill get the same profile in it, whatever their others.

@@ -21,6 +21,7 @@ pub fn roster(placements: [Placement]) -> Text {
 
   unicode.format_table(rows, [])
     + "\n? not settled   * rests on an inferred ability   - no level yet\n"
+    + left_out(placements)
 }
 
 fn level_cell(profile: SkillProfile) -> Text {
@@ -52,7 +53,13 @@ pub fn profile(placed: Placement) -> Text {
     text += section("observe next", placed.observe_next.map(suggestion_row))
   }
 
-  text
+  text + left_out([placed])
+}
+
+fn left_out(placements: [Placement]) -> Text {
+  later = Set.of(placements.flat_map(placed => placed.later_occasions)).keys()
+  if later.is_empty() { return "" }
+  "\n" + line("left out, as dated after {placements[0].on}: {later.join(", ")}")
 }
 
 fn class_summary(class: ClassSuggestion) -> Text {

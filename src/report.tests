@@ -15,3 +15,9 @@ test "a name can't send control characters to the terminal" {
   hostile = Placement { ..placed([]), learner: "a\u{1b}[2Jb" }
   expect not profile(hostile).contains("\u{1b}") and not roster([hostile]).contains("\u{1b}")
 }
+
+test "an observation that's dated in the future isn't left out silently" {
+  result = placed([shown("greet", "home", -9), shown("hear", "home", -9), shown("hear", "home", 0)])
+  note = "\nleft out, as dated after 2027-01-07: home -9\n"
+  expect profile(result).ends_with(note) and roster([result, result]).ends_with(note)
+}
