@@ -1,9 +1,12 @@
 // Evidence that doesn't fit together, for teachers to look into.
 
+import json { Json }
 import ./evidence { Occasion, Outcome, Piece }
 import ./weighing { Weighing }
 
 pub type Contradiction = teachers_disagree(Piece) | slipped(Slip) | harder_shown(Harder)
+
+pub Contradiction is Json { tag = :member("kind") }
 
 // The ability was shown, and then wasn't, on the same day or later. The other order is learning.
 pub data Slip { shown: Occasion, not_yet: Occasion }

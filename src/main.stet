@@ -2,6 +2,7 @@
 
 import cli
 import io
+import json
 import system
 import time
 import zone
@@ -18,10 +19,11 @@ data Options {
   folder: cli.File,
   learner: Text?,  // show this learner's profile, and what to observe next
   on: time.Date?,  // place learners as of this day, and not today
+  as_json: Bool,   // print each full placement as a line of JSON
 }
 
 Options is cli.Cli {
-  folder as "FOLDER", learner as "--learner NAME", on as "--on DATE"
+  folder as "FOLDER", learner as "--learner NAME", on as "--on DATE", as_json as "--json"
 }
 
 data Refusal { message: Text }
@@ -46,13 +48,17 @@ fn local_today() -> time.Date { zone.local(system.time_zone()).to_local(Clock.no
 fn run(options: Options) {
   office = load(options.folder.path())
   on = options.on else local_today()
-  output = if options.learner is some(name) {
-    report.profile(place(office.progression, office.learner(name), on))
-  } else {
-    report.roster(office.learners.map(learner => place(office.progression, learner, on)))
-  }
-
-  io.with_stdout(add => add(output))
+  learners = if options.learner is some(name) { [office.learner(name)] } else { office.learners }
+  placements = learners.map(learner => place(office.progression, learner, on))
+  io.with_stdout(add => {
+    if options.as_json {
+      for placed in placements { add(json.encode(placed) + "\n") }
+    } else if options.learner is none {
+      add(report.roster(placements))
+    } else {
+      for placed in placements { add(report.profile(placed)) }
+    }
+  })
 }
 
 fn main() -> u8 {

@@ -66,6 +66,17 @@ test "a profile has the evidence, the contradictions and what to observe next" w
   })
 }
 
+test "JSON has a line for each learner, and marks what's inferred" with scenarios {
+  with_example(() => {
+    lines = run_command("office --on 2027-01-07 --json").stdout.lines().map(line => "{line}")
+    expect lines.map(line => json.decode<placement.Placement>(line).learner)
+      == ["Hēmi", "Aroha", "Wiremu"]
+    expect lines[0].contains(`"status":"inferred","inferred_from":"follows elders"`)
+    expect lines[0].contains(`"contradictions":[{"kind":"teachers_disagree","occasion":`)
+    expect run_command("office --on 2027-01-07 --json --learner Aroha").stdout == lines[1] + "\n"
+  })
+}
+
 test "a mistake in the records names its file and line, and places nobody" with scenarios {
   with_example(() => {
     write_file("office/learners.csv", "learner\nHemi\n")

@@ -1,5 +1,6 @@
 // The library's entry point, which places a learner on the progression.
 
+import json { Json }
 import time
 import ./classes { ClassSuggestion }
 import ./findings { find_all, is_supported, pieces_of }
@@ -19,6 +20,8 @@ pub data Placement {
   // The occasions that were left out because they're after `on`, perhaps through a mistyped date.
   later_occasions: List<Text>,
 }
+
+pub Placement is Json
 
 // Places the learner as of the day `on`. Occasions after that day are left out.
 pub fn place(progression: Progression, learner: Learner, on: time.Date) -> Placement {
