@@ -33,6 +33,14 @@ pub data Finding {
 data Source { ability: Text, since: time.Date }
 
 pub fn pieces_of(history: History, ability: Ability) -> List<Piece> {
+  // What's weighed is this ability's own evidence, with no occasion in it twice.
+  claim result == match history.get(ability.name) {
+    some(own) => own.pieces.values()
+    none => []
+  }
+
+  claim result.all_distinct(piece => piece.occasion.name)
+
   seen = history.get(ability.name) else return []
   seen.pieces.values()
 }

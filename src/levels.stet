@@ -20,7 +20,14 @@ pub fn rules_out_level(finding: Finding) -> Bool {
 }
 
 // Whether `level` is `rank` or a higher one.
-pub fn reaches(level: Level?, rank: Rank) -> Bool { level is some(held) and held.rank >= rank }
+pub fn reaches(level: Level?, rank: Rank) -> Bool {
+  claim result == match level {
+    some(held) => rank <= held.rank
+    none => false
+  }
+
+  level is some(held) and held.rank >= rank
+}
 
 pub fn profile_skill(abilities: [Finding]) -> SkillProfile {
   claim result.abilities == abilities
@@ -28,7 +35,7 @@ pub fn profile_skill(abilities: [Finding]) -> SkillProfile {
   // A level is reached exactly when every ability up to it is held.
   claim every finding in abilities {
     reaches(result.level, finding.level.rank) == every other in abilities {
-      if other.level.rank <= finding.level.rank { other.status.is_held }
+      if other.level.rank <= finding.level.rank { other.status is :shown | :inferred }
     }
   }
 
