@@ -18,3 +18,25 @@
 4. An inferred ability is always marked, and is only inferred where the teachers permit it.
 5. I'm never given a level or a class without the recent evidence that the teachers ask for.
 6. If my placement is uncertain, my teachers are told what to observe, and observing it settles it.
+
+## Other rules
+- Names match whatever their case or spacing, but macrons count: Hemi isn't Hēmi.
+- A name that isn't listed, a name listed twice, or a blank outcome or teacher is refused, and then
+  nobody is placed. Extra CSV columns are ignored, but an unknown field in the progression is refused.
+- A progression is refused if prerequisites go in a circle or up a level, an ability needs more
+  settings than there are, a class needs a level at which that skill has no abilities, or a later
+  class needs no more than an earlier one.
+- An occasion that's exactly `recent_days` old still counts. One that's after the day of placement is
+  left out, and named in the output.
+- If both outcomes have enough evidence from the same day onward, the ability is undecided.
+- A teacher who records both outcomes for one occasion disputes it. To correct a row, change it.
+- Inference reaches through a chain of prerequisites, even past one that may not be inferred.
+- A level at which a skill has no abilities is passed over, and never awarded in that skill.
+- An ability is settled if it's inferred, or if it's decided and every occasion since its deciding
+  evidence began agrees. A not yet must also be newer than the evidence for any harder ability.
+- Only a settled not yet rules out a level, or a class that needs that level.
+- A disagreement or a slip stops being flagged once later occasions decide the ability. A not yet
+  below a shown ability stays flagged, but isn't suggested again once it's settled.
+- Abilities above the next level are suggested only if they're contradicted, or the learner has begun
+  to show them and their level isn't ruled out.
+- Someone who hasn't been observed is offered a class that has no needs, marked as not settled.
