@@ -10,6 +10,9 @@
   evidence as "shown", so someone who is only ever seen to be shy in class may stay undecided.
 - **Who is right when teachers disagree about an occasion?** Nobody is outvoted. The occasion counts
   for neither outcome, and is flagged.
+- **How much evidence for a harder ability reopens a not yet?** One recent, undisputed showing of
+  any ability that builds on it, even if that's too little to decide the harder one. Teachers are
+  asked to look again, which costs less than leaving someone in too low a class.
 
 ## Rules that must always hold
 1. An ability that nobody has observed is never recorded as failed.
@@ -33,7 +36,8 @@
 - Inference reaches through a chain of prerequisites, even past one that may not be inferred.
 - A level at which a skill has no abilities is passed over, and never awarded in that skill.
 - An ability is settled if it's inferred, or if it's decided and every occasion since its deciding
-  evidence began agrees. A not yet must also be newer than the evidence for any harder ability.
+  evidence began agrees. A not yet must also be newer than the evidence for any harder ability:
+  each occasion that decides it is on a later day than every recent showing of one that builds on it.
 - Only a settled not yet rules out a level, or a class that needs that level.
 - A disagreement or a slip stops being flagged once later occasions decide the ability. A not yet
   below a shown ability stays flagged, but isn't suggested again once it's settled.

@@ -72,12 +72,11 @@ pub fn find_all(strand: [Ability], history: History, window: Window) -> List<Fin
   }
 
   weighings = strand.map(ability => weigh(pieces_of(history, ability), ability.need, window))
-  List.filled_by(strand.size, at => {
-    find(strand[at], weighings[at], latest_source(strand[at], strand, weighings))
-  })
+  List.filled_by(strand.size, at => find(strand[at], weighings[at], strand, weighings))
 }
 
-fn find(ability: Ability, weighing: Weighing, source: Source?) -> Finding {
+fn find(ability: Ability, weighing: Weighing, strand: [Ability], weighings: [Weighing]) -> Finding {
+  source = latest_source(ability, strand, weighings)
   status = status_of(ability, weighing, source)
   Finding {
     ability: ability.name,
@@ -85,7 +84,7 @@ fn find(ability: Ability, weighing: Weighing, source: Source?) -> Finding {
     status,
     inferred_from: if status is :inferred { source?.ability } else { none },
     is_settled: status is :inferred
-      or weighing.is_unanimous() and not is_overtaken(weighing, source),
+      or weighing.is_unanimous() and not is_overtaken(ability, weighing, weighings),
     contradictions: contradictions.flag(weighing, source?.ability),
     evidence: weighing.recent,
   }
@@ -103,10 +102,12 @@ fn status_of(ability: Ability, weighing: Weighing, source: Source?) -> Status {
   }
 }
 
-// A "not yet" is worth another look if a harder ability has been shown since.
-fn is_overtaken(weighing: Weighing, source: Source?) -> Bool {
-  (some(decided), some(harder)) = (weighing.decision, source) else return false
-  decided.outcome is :not_yet and decided.since <= harder.since
+// A "not yet" is worth another look if a harder ability has been shown since its deciding evidence
+// began. One showing is enough for that, even if it's too little to decide the harder ability.
+fn is_overtaken(ability: Ability, weighing: Weighing, weighings: [Weighing]) -> Bool {
+  decided = weighing.decision else return false
+  decided.outcome is :not_yet
+    and ability.harder.any(at => weighings[at].has_showing_from(decided.since))
 }
 
 // Of the harder abilities that are shown, returns the one with the newest deciding evidence.

@@ -70,6 +70,33 @@ test "a doubted prerequisite of a shown ability is flagged, and is settled by lo
   expect after.status == :not_yet and after.contradictions == flagged and after.is_settled
 }
 
+// Whether greet is settled, if it was not yet 31 and 30 days ago.
+fn is_not_yet_settled(others: [Seen]) -> Bool {
+  speaking([not_yet("greet", "class", 31), not_yet("greet", "class", 30)] + others)[0].is_settled
+}
+
+test "all that decides a settled not yet is newer than a harder ability's last showing" {
+  harder = each("chat", "orate")
+  age = each(1, 30, 31, 32)
+  expect is_not_yet_settled([shown(harder, "marae", 90), shown(harder, "class", age)]) == (age > 31)
+}
+
+test "a not yet is compared with every harder ability, and not just the one decided last" {
+  chats = [shown("chat", "marae", 50), shown("chat", "class", 40)]
+  expect is_not_yet_settled(chats)
+  expect not is_not_yet_settled(chats + [shown("orate", "marae", 90), shown("orate", "class", 1)])
+}
+
+test "one showing of a harder ability reopens a not yet, though it decides nothing" {
+  expect not is_not_yet_settled([shown("chat", "class", 1)])
+}
+
+test "a harder ability that's not yet, disputed or still to come reopens nothing" {
+  expect is_not_yet_settled([not_yet("chat", "class", 1)])
+  expect is_not_yet_settled([shown("chat", "class", 1), not_yet("chat", "class", 1, "Tama")])
+  expect is_not_yet_settled([shown("chat", "class", -1)])
+}
+
 test "a prerequisite that nobody has observed contradicts nothing" {
   expect speaking(orates).all(finding => finding.contradictions.is_empty())
 }

@@ -66,6 +66,40 @@ test "a profile has the evidence, the contradictions and what to observe next" w
   })
 }
 
+test "an old not yet doesn't settle someone who has since shown a harder ability" with scenarios {
+  occasions = """
+    occasion,date,setting
+    February,2026-02-01,marae
+    March,2026-03-01,class
+    April,2026-04-01,class
+    December 1,2026-12-01,class
+    December 8,2026-12-08,class
+    """
+  observations = """
+    learner,ability,outcome,occasion,teacher
+    Hēmi,follows conversation,shown,February,Mere
+    Hēmi,hears greetings,not yet,March,Mere
+    Hēmi,hears greetings,not yet,April,Mere
+    Hēmi,follows conversation,shown,December 1,Mere
+    Hēmi,follows conversation,shown,December 8,Mere
+    """
+  with_example(() => {
+    write_file("office/occasions.csv", occasions)
+    write_file("office/observations.csv", observations)
+
+    // By the second day, February is too old, and the harder ability is only undecided.
+    for (day, reason) in [("2027-01-07", "contradiction"), ("2027-02-07", "class")] {
+      printed = run_command("office --on {day} --learner Hēmi --json").stdout
+      placed = json.decode<placement.Placement>(printed)
+      expect placed.skills.listening.level is none and not placed.skills.listening.is_settled
+      expect placed.class.name == "Tīmatanga" and not placed.class.is_settled
+
+      next = placed.observe_next.filter(one => one.skill is :listening)[0]
+      expect next.ability == "hears greetings" and next.settles.name == reason
+    }
+  })
+}
+
 test "JSON has a line for each learner, and marks what's inferred" with scenarios {
   with_example(() => {
     lines = run_command("office --on 2027-01-07 --json").stdout.lines().map(line => "{line}")

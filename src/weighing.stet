@@ -99,3 +99,8 @@ pub fn Weighing.is_unanimous(self) -> Bool {
 
 // Whether any teacher has recently recorded "not yet".
 pub fn Weighing.has_doubt(self) -> Bool { @recent.any(piece => not piece.not_yet_by.is_empty()) }
+
+// Whether it was shown on a recent occasion, on `date` or later.
+pub fn Weighing.has_showing_from(self, date: time.Date) -> Bool {
+  @recent.any(piece => piece.outcome() == Outcome.shown and piece.occasion.date >= date)
+}
