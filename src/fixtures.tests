@@ -45,6 +45,8 @@ pub fn sample_definition() -> Definition {
   }
 }
 
+const sample = sample_definition()
+
 pub fn class_needing(
   name: Str,
   listening: Text? = none,
@@ -57,8 +59,24 @@ pub fn occasion_at(setting: Str, age: Int) -> Occasion {
   Occasion { name: "{setting} {age}", date: days_ago(age), setting }
 }
 
-// An observation of Hēmi, `age` days ago.
-pub data Seen { ability: Text, outcome: Outcome, setting: Text, age: Int, teacher: Text }
+// An observation of Hēmi, `age` days ago. Sessions are separate occasions in one day and setting.
+pub data Seen {
+  ability: Text,
+  outcome: Outcome,
+  setting: Text,
+  age: Int,
+  teacher: Text,
+  session: Int = 0,
+}
+
+pub fn Seen.occasion(self) -> Occasion {
+  first = occasion_at(@setting, @age)
+  if @session == 0 {
+    first
+  } else {
+    Occasion { ..first, name: "{first.name}, session {@session}" }
+  }
+}
 
 pub fn shown(ability: Str, setting: Str, age: Int, teacher: Str = "Mere") -> Seen {
   Seen { ability, outcome: :shown, setting, age, teacher }
@@ -68,11 +86,11 @@ pub fn not_yet(ability: Str, setting: Str, age: Int, teacher: Str = "Mere") -> S
   Seen { ability, outcome: :not_yet, setting, age, teacher }
 }
 
-pub fn records_of(all_seen: [Seen]) -> Records {
-  var office = Records(Progression(sample_definition())), listed = Set<Text>()
+pub fn records_of(all_seen: [Seen], definition: Definition = sample) -> Records {
+  var office = Records(Progression(definition)), listed = Set<Text>()
   office.add_learner("Hēmi")
   for seen in all_seen {
-    occasion = occasion_at(seen.setting, seen.age)
+    occasion = seen.occasion()
     if listed.add(occasion.name) { office.add_occasion(occasion) }
     office.observe(Observation {
       learner: "Hēmi",
@@ -86,8 +104,8 @@ pub fn records_of(all_seen: [Seen]) -> Records {
   office
 }
 
-pub fn placed(seen: [Seen]) -> Placement {
-  office = records_of(seen)
+pub fn placed(seen: [Seen], definition: Definition = sample) -> Placement {
+  office = records_of(seen, definition)
   place(office.progression, office.learner("Hēmi"), today)
 }
 

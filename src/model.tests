@@ -1,78 +1,75 @@
-// Compares placements of generated observations with a plain model, and checks the rules in
-// NOTES.md.
+// Compares placements on generated progressions with a plain model, and checks the rules in
+// NOTES.md. The model reads the teachers' definition and rows, and calls none of the library.
 
-import ./definition { AbilityDefinition, Need }
+import ./definition { AbilityDefinition, ClassDefinition, Need }
 import ./evidence { Outcome }
-import ./findings { Status }
-import ./fixtures { Seen, placed, sample_definition }
+import ./findings { Finding, Status }
+import ./fixtures { Seen }
+import ./generated { Case, Draw }
 import ./placement { Placement }
 import ./skills { Skill }
 
-// There are few of each thing, so that observations often overlap. The ages include a day that's
-// still to come, and the days on each side of the sample's limit of 100.
-type Subject = greet | chat | orate | hear | follow | spell
-type Place = class | marae | home
-type Teacher = mere | tama
-
-table Age | days: Int {
-  future  | -1
-  week    | 7
-  month   | 30
-  season  | 60
-  last    | 100
-  too_old | 101
+// Having no level is -1.
+fn rank_of(case: Case, level: Text?) -> Int {
+  case.definition.levels.find_where(one => one.name == level) else -1
 }
 
-// One or more observations of the same outcome, since it takes several to decide anything.
-data Step {
-  subject: Subject,
-  outcome: Outcome,
-  teacher: Teacher,
-  first: (Place, Age),
-  second: (Place, Age)?,
+fn ability_named(case: Case, name: Str) -> AbilityDefinition {
+  case.definition.abilities.first_where(one => one.name == name) else panic("no such ability")
 }
 
-fn seen_in(steps: [Step]) -> List<Seen> {
-  var seen = List<Seen>()
-  for step in steps {
-    for (place, age) in [step.first, step.second else step.first] {
-      seen.push(Seen {
-        ability: step.subject.name,
-        outcome: step.outcome,
-        setting: place.name,
-        age: age.days,
-        teacher: step.teacher.name,
-      })
-    }
-  }
-
-  seen
+fn abilities_in(case: Case, skill: Skill) -> List<AbilityDefinition> {
+  case.definition.abilities.filter(one => one.skill == skill)
 }
 
-const sample = sample_definition()
-
-fn model_need(ability: AbilityDefinition) -> Need {
-  Need { occasions: 2, settings: if ability.level == "tahi" { 1 } else { 2 } }
+fn abilities_up_to(case: Case, skill: Skill, level: Text?) -> List<AbilityDefinition> {
+  abilities_in(case, skill).filter(one => rank_of(case, one.level) <= rank_of(case, level))
 }
 
-// Whether the occasions of the last `days` days, on which everyone recorded `outcome`, are enough.
-fn has_enough(seen: [Seen], ability: AbilityDefinition, outcome: Outcome, days: Int) -> Bool {
-  own = seen.filter(one => one.ability == ability.name and 0 <= one.age <= days)
-  agreed = own.filter(one => {
-    own.all(
-      other => other.age != one.age or other.setting != one.setting or other.outcome == outcome
-    )
-  })
-
-  Set.of(agreed.map(one => (one.setting, one.age))).size >= model_need(ability).occasions
-    and Set.of(agreed.map(one => one.setting)).size >= model_need(ability).settings
+fn abilities_needed(case: Case, class: ClassDefinition) -> List<AbilityDefinition> {
+  Skill.all.flat_map(skill => abilities_up_to(case, skill, class.needs.at(skill)))
 }
 
-fn model_decision(seen: [Seen], ability: AbilityDefinition) -> Outcome? {
-  for days in [7, 30, 60, 100] {
-    match Outcome.all.filter(outcome => has_enough(seen, ability, outcome, days)) {
+fn builds_on(case: Case, harder: AbilityDefinition, simpler: AbilityDefinition) -> Bool {
+  harder.prerequisites.any(
+    name => name == simpler.name or builds_on(case, ability_named(case, name), simpler)
+  )
+}
+
+fn model_need(case: Case, ability: AbilityDefinition) -> Need {
+  if ability.evidence is some(own) { return own }
+  case.definition.levels[rank_of(case, ability.level)].evidence else case.definition.evidence
+}
+
+// The ability's rows from the last `days` days.
+fn rows_within(case: Case, ability: AbilityDefinition, days: Int) -> List<Seen> {
+  case.seen.filter(one => one.ability == ability.name and 0 <= one.age <= days)
+}
+
+fn occasion_of(row: Seen) -> (Text, Int, Int) { (row.setting, row.age, row.session) }
+
+// The rows from occasions on which everyone recorded `outcome`.
+fn agreed(rows: [Seen], outcome: Outcome) -> List<Seen> {
+  rows.filter(
+    one => rows.all(other => other.outcome == outcome or occasion_of(other) != occasion_of(one))
+  )
+}
+
+fn has_enough(rows: [Seen], need: Need) -> Bool {
+  Set.of(rows.map(occasion_of)).size >= need.occasions
+    and Set.of(rows.map(one => one.setting)).size >= need.settings
+}
+
+// The outcome, and how many days back it took to find enough evidence for it.
+data Verdict { outcome: Outcome, days: Int }
+
+fn model_verdict(case: Case, ability: AbilityDefinition) -> Verdict? {
+  need = model_need(case, ability)
+  for days in rows_within(case, ability, case.definition.recent_days).map(one => one.age).sorted() {
+    rows = rows_within(case, ability, days)
+    match Outcome.all.filter(outcome => has_enough(agreed(rows, outcome), need)) {
       [] => {}
-      [only] => return only
+      [outcome] => return Verdict { outcome, days }
       else => return none
     }
   }
@@ -80,59 +77,73 @@ fn model_decision(seen: [Seen], ability: AbilityDefinition) -> Outcome? {
   none
 }
 
-fn has_shown_dependent(seen: [Seen], ability: AbilityDefinition) -> Bool {
-  sample.abilities.any(other => {
-    other.prerequisites.has(ability.name)
-      and (model_decision(seen, other) == Outcome.shown or has_shown_dependent(seen, other))
-  })
+fn shown_dependents(case: Case, ability: AbilityDefinition) -> List<Text> {
+  case.definition.abilities
+    .filter(
+      other => builds_on(case, other, ability)
+        and model_verdict(case, other)?.outcome == Outcome.shown
+    )
+    .map(other => other.name)
 }
 
-fn model_status(seen: [Seen], ability: AbilityDefinition) -> Status {
-  if model_decision(seen, ability) is some(outcome) {
-    return if outcome is :shown { :shown } else { :not_yet }
+fn is_doubted(case: Case, ability: AbilityDefinition) -> Bool {
+  rows_within(case, ability, case.definition.recent_days).any(one => one.outcome is :not_yet)
+}
+
+fn model_status(case: Case, ability: AbilityDefinition) -> Status {
+  if model_verdict(case, ability) is some(verdict) {
+    return if verdict.outcome is :shown { :shown } else { :not_yet }
   }
 
-  past = seen.filter(one => one.ability == ability.name and one.age >= 0)
-  recent = past.filter(one => one.age <= 100)
-  is_doubted = recent.any(one => one.outcome is :not_yet)
-  if ability.may_be_inferred and not is_doubted and has_shown_dependent(seen, ability) {
+  if ability.may_be_inferred
+      and not is_doubted(case, ability)
+      and not shown_dependents(case, ability).is_empty() {
     return :inferred
   }
 
-  if past.is_empty() { :unobserved } else if recent.is_empty() { :out_of_date } else { :undecided }
+  if not rows_within(case, ability, case.definition.recent_days).is_empty() { return :undecided }
+  if rows_within(case, ability, Int.max_value()).is_empty() { :unobserved } else { :out_of_date }
 }
 
-fn model_level(seen: [Seen], skill: Skill) -> Text? {
-  var reached: Text? = none
-  for level in sample.levels {
-    for ability in sample.abilities.filter(one => one.skill == skill and one.level == level.name) {
-      if model_status(seen, ability) is not :shown | :inferred { return reached }
-    }
+fn is_held(case: Case, ability: AbilityDefinition) -> Bool {
+  model_status(case, ability) is :shown | :inferred
+}
 
-    if sample.abilities.any(one => one.skill == skill and one.level == level.name) {
-      reached = level.name
-    }
+// The highest of the skill's levels up to which every ability passes.
+fn model_level(case: Case, skill: Skill, passes: fn(AbilityDefinition) -> Bool) -> Text? {
+  var reached: Text? = none
+  for level in case.definition.levels {
+    abilities = abilities_in(case, skill).filter(one => one.level == level.name)
+    if not abilities.all(passes) { break }
+    if not abilities.is_empty() { reached = level.name }
   }
 
   reached
 }
 
-fn model_class(seen: [Seen]) -> Text {
-  if model_level(seen, :listening) != "rua" { return "beginners" }
-  if (model_level(seen, :speaking) else "") is "rua" | "toru" { "speakers" } else { "listeners" }
+fn model_class(case: Case) -> ClassDefinition? {
+  case.definition.classes.last_where(
+    class => abilities_needed(case, class).all(one => is_held(case, one))
+  )
 }
 
-test "statuses, levels and the class match the model" (steps: List<Step>) {
-  seen = seen_in(steps)
-  result = placed(seen)
-  for skill in Skill.all {
-    abilities = sample.abilities.filter(ability => ability.skill == skill)
-    expect result.skills.at(skill).abilities.map(finding => finding.status)
-      == abilities.map(ability => model_status(seen, ability))
-    expect result.skills.at(skill).level?.name == model_level(seen, skill)
-  }
+fn finding_for(result: Placement, ability: AbilityDefinition) -> Finding {
+  result.skills.at(ability.skill).abilities.first_where(one => one.ability == ability.name)
+    else panic("every ability has a finding")
+}
 
-  expect result.class.name == model_class(seen)
+test "statuses, levels and the class match the model" (draw: Draw) {
+  for case in draw.cases() {
+    result = case.placed()
+    for skill in Skill.all {
+      profile = result.skills.at(skill)
+      expect profile.abilities.map(finding => (finding.ability, finding.status))
+        == abilities_in(case, skill).map(ability => (ability.name, model_status(case, ability)))
+      expect profile.level?.name == model_level(case, skill, one => is_held(case, one))
+    }
+
+    expect result.class.name == model_class(case)?.name
+  }
 }
 
 fn summary(result: Placement) -> Text {
@@ -144,54 +155,68 @@ fn summary(result: Placement) -> Text {
   "{skills} {result.class} {result.observe_next}"
 }
 
-test "the order of the records, and more teachers who agree, change nothing" (steps: List<Step>) {
-  seen = seen_in(steps)
-  echoed = seen.reversed() + seen.map(one => Seen { ..one, teacher: "Ana" })
-  expect summary(placed(echoed)) == summary(placed(seen))
-}
-
-test "no writing changes the speaking profile" (steps: List<Step>, writing: List<Step>) {
-  more = steps + writing.map(step => Step { ..step, subject: :spell })
-  expect placed(seen_in(more)).skills.speaking == placed(seen_in(steps)).skills.speaking
-}
-
-test "showing an ability as often as suggested settles it, and less doesn't" (steps: List<Step>) {
-  seen = seen_in(steps)
-  for next in placed(seen).observe_next {
-    var more = copy seen
-    for age in 0..next.occasions {
-      before =
-        placed(more).skills.at(next.skill).abilities.first_where(one => one.ability == next.ability)
-      expect before is some(finding) and not (finding.status is :shown and finding.is_settled)
-
-      setting = if age < next.new_settings { next.untried_settings[age] } else { "class" }
-      more.push(fixtures.shown(next.ability, setting, age))
-    }
-
-    after =
-      placed(more).skills.at(next.skill).abilities.first_where(one => one.ability == next.ability)
-    expect after is some(finding) and finding.status is :shown and finding.is_settled
+test "the order of the records, and more teachers who agree, change nothing" (draw: Draw) {
+  for case in draw.cases() {
+    echoed = case.seen.reversed() + case.seen.map(one => Seen { ..one, teacher: "Ana" })
+    expect summary(Case { ..case, seen: echoed }.placed()) == summary(case.placed())
   }
 }
 
-test "following the suggestions settles every placement" (
-  steps: List<Step>,
-  can_do: List<Subject>,
-) {
-  var seen = seen_in(steps), result = placed(seen), observed = Set<Text>()
-  while result.observe_next.first() is some(next) {
-    // No ability has to be returned to more than once.
-    is_new = observed.add(next.ability)
-    expect is_new or observed.add("{next.ability} again")
+test "no other skill's observations change a skill's profile" (draw: Draw) {
+  for case in draw.cases() {
+    result = case.placed()
+    for skill in Skill.all {
+      own = case.seen.filter(one => ability_named(case, one.ability).skill == skill)
+      expect Case { ..case, seen: own }.placed().skills.at(skill) == result.skills.at(skill)
+    }
+  }
+}
 
-    outcome = if can_do.any(one => one.name == next.ability) { Outcome.shown } else { :not_yet }
-    age = 6 - (if is_new { 0 } else { 1 })
-    for setting in ["class", "marae"] {
-      seen.push(Seen { ability: next.ability, outcome, setting, age, teacher: "Mere" })
+test "showing an ability as often as suggested settles it, and less doesn't" (draw: Draw) {
+  for case in draw.cases() {
+    for next in case.placed().observe_next {
+      ability = ability_named(case, next.ability)
+      var more = copy case
+      for age in 0..next.occasions {
+        before = finding_for(more.placed(), ability)
+        expect not (before.status is :shown and before.is_settled)
+
+        setting = if age < next.new_settings { next.untried_settings[age] } else { "class" }
+        more.seen.push(fixtures.shown(next.ability, setting, age))
+      }
+
+      after = finding_for(more.placed(), ability)
+      expect after.status is :shown and after.is_settled
+    }
+  }
+}
+
+test "following the suggestions settles every placement" (draw: Draw, can_do: [Bool; 8]) {
+  for start in draw.cases() {
+    var case = copy start, result = case.placed(), observed = Set<Text>()
+    settings = start.definition.settings
+    while result.observe_next.first() is some(next) {
+      // No ability has to be returned to more than once.
+      is_new = observed.add(next.ability)
+      expect is_new or observed.add("{next.ability} again")
+
+      at = start.definition.abilities.find_where(one => one.name == next.ability)
+        else panic("no such ability")
+      need = model_need(start, start.definition.abilities[at])
+      for session in 0..max(need.occasions, need.settings) {
+        case.seen.push(Seen {
+          ability: next.ability,
+          outcome: if can_do[at] { :shown } else { :not_yet },
+          setting: settings[session % settings.size],
+          age: if is_new { 6 } else { 5 },
+          teacher: "Mere",
+          session,
+        })
+      }
+
+      result = case.placed()
     }
 
-    result = placed(seen)
+    expect result.class.is_settled and Skill.all.all(skill => result.skills.at(skill).is_settled)
   }
-
-  expect result.class.is_settled and Skill.all.all(skill => result.skills.at(skill).is_settled)
 }
