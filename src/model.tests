@@ -1,6 +1,7 @@
 // Compares placements on generated progressions with a plain model, and checks the rules in
 // NOTES.md. The model reads the teachers' definition and rows, and calls none of the library.
 
+import ./classes { ClassSuggestion }
 import ./definition { AbilityDefinition, ClassDefinition, Need }
 import ./evidence { Outcome }
 import ./findings { Finding, Status }
@@ -8,6 +9,7 @@ import ./fixtures { Seen }
 import ./generated { Case, Draw }
 import ./placement { Placement }
 import ./skills { Skill }
+import ./suggestions { Reason }
 
 // Having no level is -1.
 fn rank_of(case: Case, level: Text?) -> Int {
@@ -127,6 +129,69 @@ fn model_class(case: Case) -> ClassDefinition? {
   )
 }
 
+// The recent rows that later ones haven't outweighed.
+fn standing_rows(case: Case, ability: AbilityDefinition) -> List<Seen> {
+  rows_within(case, ability, model_verdict(case, ability)?.days else case.definition.recent_days)
+}
+
+fn is_settled(case: Case, ability: AbilityDefinition) -> Bool {
+  verdict = model_verdict(case, ability) else return model_status(case, ability) is :inferred
+  if standing_rows(case, ability).any(one => one.outcome != verdict.outcome) { return false }
+
+  verdict.outcome is :shown
+    or case.definition.abilities
+      .filter(other => builds_on(case, other, ability))
+      .all(harder => agreed(rows_within(case, harder, verdict.days), :shown).is_empty())
+}
+
+fn could_be_held(case: Case, ability: AbilityDefinition) -> Bool {
+  model_status(case, ability) is not :not_yet or not is_settled(case, ability)
+}
+
+fn model_later_classes(case: Case) -> List<ClassDefinition> {
+  chosen = case.definition.classes.find_where(class => class == model_class(case)) else -1
+  case.definition.classes[chosen + 1..].filter(
+    class => abilities_needed(case, class).all(one => could_be_held(case, one))
+  )
+}
+
+// Each contradiction in a few words, in alphabetical order.
+fn model_contradictions(case: Case, ability: AbilityDefinition) -> List<Text> {
+  rows = standing_rows(case, ability)
+  (showings, misses) = (agreed(rows, :shown), agreed(rows, :not_yet))
+  disputed = rows.filter(one => not showings.has(one) and not misses.has(one))
+  var flagged = Set.of(disputed.map(one => "disputed at {one.occasion().name}")).keys()
+  if showings.any(showing => misses.any(miss => miss.age <= showing.age)) {
+    flagged.push("slipped")
+  }
+
+  if is_doubted(case, ability)
+      and not is_held(case, ability)
+      and not shown_dependents(case, ability).is_empty() {
+    flagged.push("harder shown")
+  }
+
+  flagged.sorted()
+}
+
+// Why the ability should be observed next, or none if it shouldn't.
+fn model_reason(case: Case, ability: AbilityDefinition) -> Reason? {
+  if is_settled(case, ability) { return none }
+  if not model_contradictions(case, ability).is_empty() { return :contradiction }
+
+  so_far = abilities_up_to(case, ability.skill, ability.level)
+  if not so_far.all(one => could_be_held(case, one)) { return none }
+
+  rows = rows_within(case, ability, case.definition.recent_days)
+  has_begun = rows.any(one => rows.all(other => other.outcome is :shown or other.age > one.age))
+  is_due = so_far.all(one => one.level == ability.level or is_held(case, one))
+  if not is_due and not has_begun { return none }
+
+  var open = model_later_classes(case)
+  if model_class(case) is some(chosen) { open.push(chosen) }
+  if open.any(class => abilities_needed(case, class).has(ability)) { :class } else { :level }
+}
+
 fn finding_for(result: Placement, ability: AbilityDefinition) -> Finding {
   result.skills.at(ability.skill).abilities.first_where(one => one.ability == ability.name)
     else panic("every ability has a finding")
@@ -144,6 +209,113 @@ test "statuses, levels and the class match the model" (draw: Draw) {
 
     expect result.class.name == model_class(case)?.name
   }
+}
+
+test "what's settled, ruled out and marked as inferred matches the model" (draw: Draw) {
+  for case in draw.cases() {
+    result = case.placed()
+    for ability in case.definition.abilities {
+      finding = finding_for(result, ability)
+      expect finding.is_settled == is_settled(case, ability)
+      expect shown_dependents(case, ability).any(name => name == finding.inferred_from)
+        == (model_status(case, ability) is :inferred)
+    }
+
+    for skill in Skill.all {
+      profile = result.skills.at(skill)
+      level = model_level(case, skill, one => is_held(case, one))
+      could_reach = model_level(case, skill, one => could_be_held(case, one))
+      counted = abilities_up_to(case, skill, level)
+      expect profile.could_reach?.name == could_reach
+      expect profile.rests_on_inference == counted.any(one => model_status(case, one) is :inferred)
+      expect profile.is_settled
+        == (level == could_reach and counted.all(one => is_settled(case, one)))
+    }
+
+    needed = if model_class(case) is some(class) { abilities_needed(case, class) } else { [] }
+    later = model_later_classes(case)
+    expect result.class == ClassSuggestion {
+      name: model_class(case)?.name,
+      rests_on_inference: needed.any(one => model_status(case, one) is :inferred),
+      could_move_to: later.map(class => class.name),
+      is_settled: later.is_empty() and needed.all(one => is_settled(case, one)),
+    }
+  }
+}
+
+test "contradictions match the model, and name the evidence that they're about" (draw: Draw) {
+  for case in draw.cases() {
+    result = case.placed()
+    for ability in case.definition.abilities {
+      rows = standing_rows(case, ability)
+      var flagged = List<Text>()
+      for contradiction in finding_for(result, ability).contradictions {
+        match contradiction {
+          :teachers_disagree(piece) => {
+            there = rows.filter(one => one.occasion() == piece.occasion)
+            expect Set.of(there.map(one => (one.teacher, one.outcome))) == Set.of(
+              piece.shown_by.map(name => (name, Outcome.shown))
+                + piece.not_yet_by.map(name => (name, Outcome.not_yet))
+            )
+            flagged.push("disputed at {piece.occasion.name}")
+          }
+          :slipped(slip) => {
+            expect agreed(rows, :shown).any(one => one.occasion() == slip.shown)
+            expect agreed(rows, :not_yet).any(one => one.occasion() == slip.not_yet)
+            expect slip.shown.date <= slip.not_yet.date
+            flagged.push("slipped")
+          }
+          :harder_shown(harder) => {
+            expect shown_dependents(case, ability).has(harder.ability)
+            flagged.push("harder shown")
+          }
+        }
+      }
+
+      expect flagged.sorted() == model_contradictions(case, ability)
+    }
+  }
+}
+
+test "the abilities to observe next, their reasons and their order match the model" (draw: Draw) {
+  for case in draw.cases() {
+    suggested = case.placed().observe_next
+    expected = case.definition.abilities.filter_map(
+      one => (one.name, one.skill, try model_reason(case, one))
+    )
+    expect suggested.size == expected.size
+    expect Set.of(suggested.map(next => (next.ability, next.skill, next.settles)))
+      == Set.of(expected)
+
+    order = suggested.map(next => {
+      (Int(next.settles), rank_of(case, ability_named(case, next.ability).level), next.occasions)
+    })
+
+    expect order.is_sorted()
+  }
+}
+
+test "the generated progressions reach every status, settled or not, and every contradiction" {
+  var reached = Set<Text>()
+  for seed in 0..30 {
+    for case in Draw { steps: [], seed: u64(seed) }.cases() {
+      for ability in case.definition.abilities {
+        status = model_status(case, ability)
+        reached.add(
+          if is_settled(case, ability) { "settled {status.label}" } else { "{status.label}" }
+        )
+        reached.extend(model_contradictions(case, ability).map(words => "{words.cut(' ').0}"))
+        is_unanimous = standing_rows(case, ability).all(one => one.outcome is :not_yet)
+        if status is :not_yet and is_unanimous and not is_settled(case, ability) {
+          reached.add("overtaken")
+        }
+      }
+    }
+  }
+
+  expect reached.keys().sorted().join(", ")
+    == "disputed, harder, not observed, not yet, out of date, overtaken, "
+      + "settled inferred, settled not yet, settled shown, shown, slipped, undecided"
 }
 
 fn summary(result: Placement) -> Text {
