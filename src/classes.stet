@@ -14,15 +14,27 @@ pub data ClassSuggestion {
   is_settled: Bool,
 }
 
+spec fn needs_an_inference(class: Class, skills: BySkill<SkillProfile>) -> Bool {
+  any needed in class.requirements {
+    any finding in skills.at(needed.skill).abilities {
+      finding.level.rank <= needed.level.rank and finding.status is :inferred
+    }
+  }
+}
+
 pub fn suggest(classes: [Class], skills: BySkill<SkillProfile>) -> ClassSuggestion {
-  // The class is the last one whose needs are met, and there's one whenever any is met.
+  // The class is the last one whose needs are met, and there's one whenever any is met. It's marked
+  // exactly when it rests on an inference.
   claim (result.name is none) == every class in classes { not meets_needs(class, skills) }
   claim if result.name is some(name) {
     any at in 0..classes.size {
       classes[at].name == name
         and meets_needs(classes[at], skills)
         and every later in at + 1..classes.size { not meets_needs(classes[later], skills) }
+        and result.rests_on_inference == needs_an_inference(classes[at], skills)
     }
+  } else {
+    not result.rests_on_inference
   }
 
   chosen = classes.find_last_where(class => meets_needs(class, skills))

@@ -2,7 +2,7 @@
 
 import time
 import ./contradictions { Contradiction }
-import ./evidence { Piece }
+import ./evidence { Outcome, Piece }
 import ./progression { Ability, Level }
 import ./records { History }
 import ./weighing { Weighing, Window, is_enough, weigh }
@@ -62,6 +62,13 @@ pub spec fn is_supported(
   }
 }
 
+// Whether `name` is an ability that builds on this one, and that its own evidence shows.
+pub spec fn is_shown_above(name: Text, ability: Ability, found: [Finding]) -> Bool {
+  any at in ability.harder {
+    at < found.size and found[at].ability == name and found[at].status is :shown
+  }
+}
+
 // Returns a finding for each of a skill's abilities, in the same order.
 pub fn find_all(strand: [Ability], history: History, window: Window) -> List<Finding> {
   claim result.size == strand.size
@@ -69,6 +76,11 @@ pub fn find_all(strand: [Ability], history: History, window: Window) -> List<Fin
     result[at].ability == ability.name
       and result[at].level == ability.level
       and is_supported(result[at], ability, pieces_of(history, ability), window)
+  }
+
+  // An inference always comes from a harder ability that's shown, and never from another inference.
+  claim every at, ability in strand {
+    if result[at].inferred_from is some(name) { is_shown_above(name, ability, result) }
   }
 
   weighings = strand.map(ability => weigh(pieces_of(history, ability), ability.need, window))
@@ -112,6 +124,15 @@ fn is_overtaken(ability: Ability, weighing: Weighing, weighings: [Weighing]) -> 
 
 // Of the harder abilities that are shown, returns the one with the newest deciding evidence.
 fn latest_source(ability: Ability, strand: [Ability], weighings: [Weighing]) -> Source? {
+  claim if result is some(source) {
+    any at in ability.harder {
+      at < strand.size
+        and at < weighings.size
+        and strand[at].name == source.ability
+        and weighings[at].decision?.outcome == Outcome.shown
+    }
+  }
+
   sources = ability.harder.filter_map(at => {
     decided = try weighings[at].decision
     if decided.outcome is not :shown { return none }

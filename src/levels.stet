@@ -51,11 +51,9 @@ pub fn profile_skill(abilities: [Finding]) -> SkillProfile {
     }
   }
 
-  // A level that depends on an inferred ability is marked.
-  claim every finding in abilities {
-    if finding.status is :inferred and reaches(result.level, finding.level.rank) {
-      result.rests_on_inference
-    }
+  // A level is marked exactly when it depends on an inferred ability.
+  claim result.rests_on_inference == any finding in abilities {
+    finding.status is :inferred and reaches(result.level, finding.level.rank)
   }
 
   level = highest_below(abilities, abilities.filter(finding => not finding.status.is_held))

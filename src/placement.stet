@@ -3,7 +3,7 @@
 import json { Json }
 import time
 import ./classes { ClassSuggestion }
-import ./findings { find_all, is_supported, pieces_of }
+import ./findings { find_all, is_shown_above, is_supported, pieces_of }
 import ./levels { SkillProfile, profile_skill }
 import ./progression { Progression }
 import ./records { Learner }
@@ -43,6 +43,16 @@ pub fn place(progression: Progression, learner: Learner, on: time.Date) -> Place
     every at, ability in progression.strands.at(skill) {
       if not learner.histories.at(skill).has(ability.name) {
         result.skills.at(skill).abilities[at].status is not :not_yet | :shown
+      }
+    }
+  }
+
+  // An inferred ability names a harder one that's shown.
+  claim every skill: Skill {
+    found = result.skills.at(skill).abilities
+    every at, ability in progression.strands.at(skill) {
+      if found[at].status is :inferred {
+        found[at].inferred_from is some(name) and is_shown_above(name, ability, found)
       }
     }
   }
