@@ -30,16 +30,41 @@ pub NameProblem is Shown {
 
 // The names of one kind, numbered from 0 in the order that they were added.
 pub type Index { kind: Kind, positions: Map<Text, Size> }
+  claim every at, position in @positions.values() { position == at }
 
-pub fn Index.new(kind: Kind) -> Index { Index { kind, positions: Map() } }
+// The names' keys, in order.
+pub spec fn Index.keys(self) -> [Text] { @positions.keys() }
+
+pub fn Index.new(kind: Kind) -> Index {
+  claim result.keys().is_empty()
+
+  Index { kind, positions: Map() }
+}
 
 pub fn Index.of(kind: Kind, names: [Text]) -> Index {
+  claim if succeeds {
+    result.keys().size == names.size and every at, name in names { result.keys()[at] == key(name) }
+  }
+
   var index = Index(kind)
-  for name in names { index.add(name) }
+  for done, name in names {
+    invariant index.keys().size == done
+      and every at in 0..done { index.keys()[at] == key(names[at]) }
+
+    index.add(name)
+  }
+
   index
 }
 
 pub fn Index.add(edit self, name: Str) {
+  claim succeeds == (not key(name).is_empty() and not (old self).keys().has(key(name)))
+  claim if succeeds {
+    @keys() == (old self).keys() + [key(name)]
+  } else {
+    identical(self, old self)
+  }
+
   name_key = key(name)
   if name_key.is_empty() { fail NameProblem.blank(@kind) }
   if @positions.has(name_key) { fail NameProblem.repeated(@kind, name) }
@@ -47,6 +72,13 @@ pub fn Index.add(edit self, name: Str) {
 }
 
 pub fn Index.position(self, name: Str) -> Size {
+  // A listed name is found, at the only position that has its key.
+  claim succeeds == @keys().has(key(name))
+  claim if succeeds {
+    result < @keys().size
+      and every at, listed in @keys() { (listed == key(name)) == (at == result) }
+  }
+
   @positions.get(key(name)) else fail NameProblem.unknown(@kind, name)
 }
 

@@ -3,7 +3,7 @@
 import graph
 import json
 import ./definition { AbilityDefinition, ClassDefinition, Definition, Need, Positive }
-import ./names { Index }
+import ./names { Index, key }
 import ./skills { BySkill, Skill, by_skill }
 
 // A level's position in the progression. The lowest is 0.
@@ -35,6 +35,9 @@ pub type Progression {
   ability_index: Index,
   abilities: List<Ability>,
 }
+  // The index lists each ability's name at its position.
+  claim @ability_index.keys().size == @abilities.size
+  claim every at, ability in @abilities { @ability_index.keys()[at] == key(ability.name) }
 
 pub type ProgressionProblem =
   | too_few_settings(ability: Text)
@@ -97,6 +100,8 @@ pub fn Progression.new(definition: Definition) -> Progression {
 pub fn Progression.setting(self, name: Str) -> Str { @settings[@setting_index.position(name)] }
 
 pub fn Progression.ability(self, name: Str) -> read Ability {
+  claim if succeeds { key(result.name) == key(name) }
+
   @abilities[@ability_index.position(name)]
 }
 
@@ -120,6 +125,9 @@ fn resolve(written: AbilityDefinition, definition: Definition, level_index: Inde
 
 // Fills in each ability's `harder`, given the positions of each one's direct prerequisites.
 fn link_prerequisites(edit abilities: List<Ability>, prerequisites: [List<Int>]) {
+  claim abilities.size == (old abilities).size
+  claim every at, ability in abilities { ability.name == (old abilities)[at].name }
+
   for at, ability in abilities {
     for simpler in prerequisites[at] { check_prerequisite(ability, abilities[simpler]) }
   }

@@ -4,7 +4,7 @@
 // where it would otherwise split a learner in two, or count an occasion twice.
 
 import ./evidence { Evidence, Occasion, Outcome }
-import ./names { Index, NameProblem }
+import ./names { Index, NameProblem, key }
 import ./progression { Progression }
 import ./skills { BySkill, by_skill }
 
@@ -28,6 +28,11 @@ pub type Records {
   learner_index: Index,
   occasion_index: Index,
 }
+  // The indexes list each learner's and each occasion's name at its position.
+  claim @learner_index.keys().size == @learners.size
+  claim every at, learner in @learners { @learner_index.keys()[at] == key(learner.name) }
+  claim @occasion_index.keys().size == @occasions.size
+  claim every at, occasion in @occasions { @occasion_index.keys()[at] == key(occasion.name) }
 
 pub fn Records.new(take progression: Progression) -> Records {
   Records { progression, learner_index: Index(:learner), occasion_index: Index(:occasion) }
@@ -44,7 +49,12 @@ pub fn Records.add_occasion(edit self, occasion: Occasion) {
   @occasions.push(Occasion { ..occasion, setting })
 }
 
-pub fn Records.learner(self, name: Str) -> read Learner { @learners[@learner_index.position(name)] }
+pub fn Records.learner(self, name: Str) -> read Learner {
+  claim succeeds == any learner in @learners { key(learner.name) == key(name) }
+  claim if succeeds { key(result.name) == key(name) }
+
+  @learners[@learner_index.position(name)]
+}
 
 pub fn Records.observe(edit self, observation: Observation) {
   // An observation that's refused changes nothing.
@@ -61,10 +71,28 @@ pub fn Records.observe(edit self, observation: Observation) {
     }
   }
 
+  // Every other learner is left as they were.
+  claim every at, before in old @learners {
+    key(before.name) == key(observation.learner) or identical(@learners[at], before)
+  }
+
+  // So is every other ability, even in the same skill.
+  claim every at, before in old @learners {
+    every skill: skills.Skill {
+      every other: Text {
+        key(other) == key(observation.ability)
+          or identical(
+            @learners[at].histories.at(skill).get(other),
+            before.histories.at(skill).get(other),
+          )
+      }
+    }
+  }
+
   learner_at = @learner_index.position(observation.learner)
   ability = @progression.ability(observation.ability)
   occasion = @occasions[@occasion_index.position(observation.occasion)]
-  if names.key(observation.teacher).is_empty() { fail NameProblem.blank(:teacher) }
+  if key(observation.teacher).is_empty() { fail NameProblem.blank(:teacher) }
 
   edit history = @learners[learner_at].histories.at(ability.skill)
   edit seen = history.get_or_insert(ability.name, Evidence())

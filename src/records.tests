@@ -26,6 +26,19 @@ test "teachers who record the same occasion make one piece, however they type it
     == [Piece { occasion: occasion_at("class", 1), shown_by: ["Mere", "Tama"] }]
 }
 
+test "an observation leaves other learners, and the skill's other abilities, as they were" {
+  var office = records_of([shown("chat", "class", 1)])
+  for name in ["Hemi", "Aroha"] { office.add_learner(name) }
+  before = copy office.learners
+  office.observe(Observation { ..greeting, learner: "HEMI", outcome: each(Outcome.all) })
+
+  expect office.learners[0] == before[0] and office.learners[2] == before[2]
+  expect office.learner("Hemi").histories.speaking.keys() == ["greet"]
+
+  office.observe(greeting)
+  expect office.learner("Hēmi").histories.speaking["chat"] == before[0].histories.speaking["chat"]
+}
+
 test "two teachers don't outvote a third" {
   office = records_of([
     shown("greet", "class", 1, "Mere"),
