@@ -10,6 +10,10 @@ pub type Outcome = shown | not_yet
 // All that was recorded on one occasion, with the teachers who recorded each outcome.
 pub data Piece { occasion: Occasion, shown_by: List<Text> = [], not_yet_by: List<Text> = [] }
 
+pub spec fn Piece.has_record_of(self, outcome: Outcome) -> Bool {
+  if outcome is :shown { @shown_by.size > 0 } else { @not_yet_by.size > 0 }
+}
+
 // Returns none if the teachers disagree. It isn't a vote, since more teachers aren't more evidence.
 pub fn Piece.outcome(self) -> Outcome? {
   claim (result == Outcome.shown) == (@shown_by.size > 0 and @not_yet_by.size == 0)
@@ -44,6 +48,13 @@ pub fn Evidence.record(edit self, occasion: Occasion, teacher: Text, outcome: Ou
     none => piece.outcome() == outcome
     some(before) =>
       piece.outcome() == outcome or before.outcome() != outcome and piece.outcome() is none
+  }
+
+  // It keeps its date, its setting and what was recorded before, and gains no other outcome.
+  claim @pieces.get(occasion.name) is some(piece) and every recorded: Outcome {
+    before = (old @pieces).get(occasion.name) else Piece { occasion }
+    piece.occasion == before.occasion
+      and piece.has_record_of(recorded) == (recorded == outcome or before.has_record_of(recorded))
   }
 
   edit piece = @pieces.get_or_insert(occasion.name, Piece { occasion })

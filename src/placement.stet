@@ -3,10 +3,12 @@
 import json { Json }
 import time
 import ./classes { ClassSuggestion }
+import ./evidence { Outcome }
 import ./findings { find_all, is_shown_above, is_supported, pieces_of }
 import ./levels { SkillProfile, profile_skill }
+import ./names { key }
 import ./progression { Progression }
-import ./records { Learner }
+import ./records { Learner, Mark, Records }
 import ./skills { BySkill, Skill, by_skill }
 import ./suggestions { Suggestion }
 import ./weighing { Window }
@@ -36,6 +38,15 @@ pub fn place(progression: Progression, learner: Learner, on: time.Date) -> Place
           recent_days: progression.recent_days,
         })
       }
+  }
+
+  // The placement is this learner's, and each finding has its own ability's name and level.
+  claim result.learner == learner.name
+  claim every skill: Skill {
+    every at, ability in progression.strands.at(skill) {
+      finding = result.skills.at(skill).abilities[at]
+      finding.ability == ability.name and finding.level == ability.level
+    }
   }
 
   // An ability that nobody has observed is never reported as failed, or as shown.
@@ -106,5 +117,46 @@ pub proof fn skills_are_separate(
     if place(progression, other, on) returns second {
       first.skills.at(skill) == second.skills.at(skill)
     }
+  }
+}
+
+// I'm only reported as not yet if a teacher recorded that, of me and of that very ability.
+pub proof fn every_not_yet_was_observed(
+  office: Records,
+  who: Size,
+  skill: Skill,
+  at: Size,
+  on: time.Date,
+) {
+  require who < office.learners.size, at < office.progression.strands.at(skill).size
+
+  claim if place(office.progression, office.learners[who], on) returns placed {
+    finding = placed.skills.at(skill).abilities[at]
+    if key(placed.learner) returns learner_key and key(finding.ability) returns ability_key {
+      finding.status is not :not_yet or any entry in office.accepted {
+        entry.learner == learner_key and entry.ability == ability_key and entry.outcome is :not_yet
+      }
+    }
+  }
+
+  learner = office.learners[who]
+  ability = office.progression.strands.at(skill)[at]
+  window = Window { today: on, recent_days: office.progression.recent_days }
+  counted = pieces_of(learner.histories.at(skill), ability)
+    .filter(piece => window.has(piece.occasion.date) and piece.outcome() == Outcome.not_yet)
+  if counted.first() is some(piece) {
+    prove learner.has(Mark {
+      skill,
+      ability: ability.name,
+      outcome: :not_yet,
+      occasion: piece.occasion.name,
+    })
+
+    prove office.accepted.has(records.Entry {
+      learner: key(learner.name),
+      ability: key(ability.name),
+      outcome: :not_yet,
+      occasion: piece.occasion.name,
+    })
   }
 }

@@ -99,7 +99,10 @@ pub fn Progression.new(definition: Definition) -> Progression {
 // Returns the setting's name as the progression spells it.
 pub fn Progression.setting(self, name: Str) -> Str { @settings[@setting_index.position(name)] }
 
+pub spec fn Progression.ability_keys(self) -> [Text] { @ability_index.keys() }
+
 pub fn Progression.ability(self, name: Str) -> read Ability {
+  claim succeeds == @ability_keys().has(key(name))
   claim if succeeds { key(result.name) == key(name) }
 
   @abilities[@ability_index.position(name)]
