@@ -4,6 +4,8 @@
 // enough settings, decides. So early failures don't hold back someone who has since learned, and
 // one bad day doesn't undo an ability.
 
+part proofs/weighing
+
 import time
 import ./definition { Need, Positive }
 import ./evidence { Outcome, Piece }
@@ -33,6 +35,39 @@ pub spec fn is_enough(pieces: [Piece], outcome: Outcome, need: Need, window: Win
     and Set.of(counted.map(piece => piece.occasion.setting)).size >= need.settings
 }
 
+spec fn meets(counted: [Piece], need: Need) -> Bool {
+  opaque
+  counted.size >= need.occasions
+    and SpecSet.of(counted.map(piece => piece.occasion.setting)).size() >= need.settings
+}
+
+spec fn from_day(pieces: [Piece], day: time.Date) -> [Piece] {
+  opaque
+  pieces.filter(piece => piece.occasion.date >= day)
+}
+
+// Like `is_enough`, but for just the occasions from `day` onward.
+pub spec fn is_enough_from(
+  day: time.Date,
+  pieces: [Piece],
+  outcome: Outcome,
+  need: Need,
+  window: Window,
+) -> Bool {
+  opaque
+  counted = pieces.filter(piece => window.has(piece.occasion.date) and piece.outcome() == outcome)
+  meets(from_day(counted, day), need)
+}
+
+// Whether, reading back from the newest, this outcome has enough evidence before the other does.
+pub spec fn wins(pieces: [Piece], outcome: Outcome, need: Need, window: Window) -> Bool {
+  other: Outcome = if outcome is :shown { :not_yet } else { :shown }
+  any day: time.Date {
+    is_enough_from(day, pieces, outcome, need, window)
+      and not is_enough_from(day, pieces, other, need, window)
+  }
+}
+
 pub fn weigh(pieces: [Piece], need: Need, window: Window) -> Weighing {
   // Nothing is decided without the evidence that the teachers ask for.
   claim if result.decision is some(decided) { is_enough(pieces, decided.outcome, need, window) }
@@ -40,6 +75,15 @@ pub fn weigh(pieces: [Piece], need: Need, window: Window) -> Weighing {
   // With that evidence it is decided, unless the other outcome has enough too.
   claim if is_enough(pieces, :shown, need, window) != is_enough(pieces, :not_yet, need, window) {
     result.decision is not none
+  }
+
+  // The first outcome to have enough decides, as of the last day from which it has.
+  claim (result.decision?.outcome == Outcome.shown) == wins(pieces, :shown, need, window)
+  claim (result.decision?.outcome == Outcome.not_yet) == wins(pieces, :not_yet, need, window)
+  claim if result.decision is some(decided) {
+    every day: time.Date {
+      is_enough_from(day, pieces, decided.outcome, need, window) == (day <= decided.since)
+    }
   }
 
   shown_since = enough_since(pieces, :shown, need, window)
@@ -58,14 +102,49 @@ pub fn weigh(pieces: [Piece], need: Need, window: Window) -> Weighing {
 // Returns the latest date from which the occasions with this outcome meet the need.
 fn enough_since(pieces: [Piece], outcome: Outcome, need: Need, window: Window) -> time.Date? {
   claim (result is not none) == is_enough(pieces, outcome, need, window)
+  claim every day: time.Date {
+    is_enough_from(day, pieces, outcome, need, window) == (result is some(since) and day <= since)
+  }
 
   counted = pieces.filter(piece => window.has(piece.occasion.date) and piece.outcome() == outcome)
-  if counted.size < need.occasions or settings_of(counted).size < need.settings { return none }
+  if counted.size < need.occasions or settings_of(counted).size < need.settings {
+    prove not meets(counted, need) by {
+      if counted.size >= need.occasions { counts_settings(settings_of(counted), counted) }
+    }
+
+    proof never_met(counted, need)
+    return none
+  }
+
+  met_since(counted, need)
+}
+
+fn met_since(take counted: List<Piece>, need: Need) -> time.Date {
+  claim every day: time.Date { meets(from_day(old counted, day), need) == (day <= result) }
+
+  newest_first = counted.sorted_by(piece => -piece.occasion.date.day_number())
+  last = last_needed(newest_first, need)
+  proof met_from_last_needed(old counted, newest_first, last, need)
+  newest_first[last].occasion.date
+}
+
+// Returns the position of the piece with which the need is first met.
+fn last_needed(pieces: [Piece], need: Need) -> Size {
+  claim result < pieces.size
+    and meets(pieces[..result + 1], need)
+    and not meets(pieces[..result], need)
 
   var settings = Set<Text>()
-  for newer, piece in counted.sorted_by(piece => -piece.occasion.date.day_number()) {
+  for at, piece in pieces {
+    invariant every setting: Text {
+      settings.has(setting) == pieces[..at].map(one => one.occasion.setting).has(setting)
+    }
+
+    invariant not meets(pieces[..at], need)
+
     _ = settings.add(piece.occasion.setting)
-    if newer + 1 >= need.occasions and settings.size >= need.settings { return piece.occasion.date }
+    proof counts_settings(settings, pieces[..at + 1])
+    if at + 1 >= need.occasions and settings.size >= need.settings { return at }
   }
 
   panic("all of them together are enough")

@@ -1,0 +1,111 @@
+// Lemmas about when a need is met.
+
+part of weighing
+
+proof fn subset_is_no_larger(few: SpecSet<Text>, many: SpecSet<Text>) {
+  require every one in few.keys() { many.has(one) }
+  claim few.size() <= many.size()
+
+  pigeonhole(few.keys(), one => one, many.keys())
+}
+
+proof fn counts_settings(settings: Set<Text>, pieces: [Piece]) {
+  require every setting: Text {
+    settings.has(setting) == pieces.map(piece => piece.occasion.setting).has(setting)
+  }
+
+  claim settings.size == SpecSet.of(pieces.map(piece => piece.occasion.setting)).size()
+
+  listed = SpecSet.of(pieces.map(piece => piece.occasion.setting))
+  pigeonhole(settings.keys(), one => one, listed.keys())
+  pigeonhole(listed.keys(), one => one, settings.keys())
+}
+
+proof fn more_still_meets(few: [Piece], many: [Piece], need: Need) {
+  require few.size <= many.size, every piece in few { many.has(piece) }
+  claim if meets(few, need) { meets(many, need) }
+
+  subset_is_no_larger(
+    SpecSet.of(few.map(piece => piece.occasion.setting)),
+    SpecSet.of(many.map(piece => piece.occasion.setting)),
+  )
+}
+
+proof fn never_met(pieces: [Piece], need: Need) {
+  require not meets(pieces, need)
+  claim every day: time.Date { not meets(from_day(pieces, day), need) } by {
+    more_still_meets(from_day(pieces, day), pieces, need)
+  }
+}
+
+proof fn order_is_ignored(one: [Piece], other: [Piece], day: time.Date, need: Need) {
+  require is_permutation(other, one)
+  claim meets(from_day(one, day), need) == meets(from_day(other, day), need)
+
+  prove from_day(one, day).size == from_day(other, day).size <= one.size
+  prove every piece in from_day(one, day) { from_day(other, day).has(piece) }
+  prove every piece in from_day(other, day) { from_day(one, day).has(piece) }
+
+  more_still_meets(from_day(one, day), from_day(other, day), need)
+  more_still_meets(from_day(other, day), from_day(one, day), need)
+}
+
+proof fn met_with_prefix(pieces: [Piece], size: Size, day: time.Date, need: Need) {
+  require size <= pieces.size, meets(pieces[..size], need)
+  require every at in 0..size { pieces[at].occasion.date >= day }
+  claim meets(from_day(pieces, day), need)
+
+  count_join(pieces[..size], pieces[size..], piece => piece.occasion.date >= day)
+  prove pieces[..size].count(piece => piece.occasion.date >= day) == size
+  prove size <= from_day(pieces, day).size <= pieces.size
+  more_still_meets(pieces[..size], from_day(pieces, day), need)
+}
+
+proof fn unmet_within_prefix(pieces: [Piece], size: Size, day: time.Date, need: Need) {
+  require size <= pieces.size, not meets(pieces[..size], need)
+  require every at in size..pieces.size { pieces[at].occasion.date < day }
+  claim not meets(from_day(pieces, day), need)
+
+  count_join(pieces[..size], pieces[size..], piece => piece.occasion.date >= day)
+  prove pieces[size..].count(piece => piece.occasion.date >= day) == 0
+  prove from_day(pieces, day).size <= size
+  more_still_meets(from_day(pieces, day), pieces[..size], need)
+}
+
+proof fn met_from_last_needed(pieces: [Piece], newest_first: [Piece], last: Size, need: Need) {
+  require is_permutation(newest_first, pieces), last < newest_first.size
+  require every newer in 0..newest_first.size {
+    every older in newer..newest_first.size {
+      newest_first[older].occasion.date.day_number()
+        <= newest_first[newer].occasion.date.day_number()
+    }
+  }
+
+  require meets(newest_first[..last + 1], need), not meets(newest_first[..last], need)
+  claim every day: time.Date {
+    meets(from_day(pieces, day), need) == (day <= newest_first[last].occasion.date)
+  }
+
+  since = newest_first[last].occasion.date
+  prove every at in 0..=last { newest_first[at].occasion.date >= since } by {
+    time.epoch_day_is_monotonic(newest_first[at].occasion.date, since)
+  }
+
+  prove every at in last..newest_first.size { newest_first[at].occasion.date <= since } by {
+    time.epoch_day_is_monotonic(since, newest_first[at].occasion.date)
+  }
+
+  prove every day: time.Date {
+    if day <= since { meets(from_day(pieces, day), need) }
+  } by {
+    order_is_ignored(pieces, newest_first, day, need)
+    met_with_prefix(newest_first, last + 1, day, need)
+  }
+
+  prove every day: time.Date {
+    if day > since { not meets(from_day(pieces, day), need) }
+  } by {
+    order_is_ignored(pieces, newest_first, day, need)
+    unmet_within_prefix(newest_first, last, day, need)
+  }
+}
