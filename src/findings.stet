@@ -5,7 +5,9 @@ import ./contradictions { Contradiction }
 import ./evidence { Outcome, Piece }
 import ./progression { Ability, Level }
 import ./records { History }
-import ./weighing { Weighing, Window, is_enough, weigh }
+import ./weighing {
+  Weighing, Window, all_agree_from, began_on, is_enough, was_shown_from, weigh, wins,
+}
 
 // An ability that's held counts toward a level. Only `not_yet` counts against one.
 pub table Status | label: Str     | is_held: Bool {
@@ -81,6 +83,41 @@ pub fn find_all(strand: [Ability], history: History, window: Window) -> List<Fin
   // An inference always comes from a harder ability that's shown, and never from another inference.
   claim every at, ability in strand {
     if result[at].inferred_from is some(name) { is_shown_above(name, ability, result) }
+  }
+
+  // An ability is shown, or not yet, exactly when that outcome wins.
+  claim every at, ability in strand {
+    pieces = pieces_of(history, ability)
+    (result[at].status is :shown) == wins(pieces, :shown, ability.need, window)
+      and (result[at].status is :not_yet) == wins(pieces, :not_yet, ability.need, window)
+  }
+
+  // A shown ability is settled exactly when every occasion since its deciding evidence began
+  // agrees.
+  claim every at, ability in strand {
+    pieces = pieces_of(history, ability)
+    result[at].status is not :shown or any since: time.Date {
+      began_on(since, pieces, :shown, ability.need, window)
+        and result[at].is_settled == all_agree_from(since, pieces, :shown, window)
+    }
+  }
+
+  // So is a not yet, unless any harder ability has been shown since then.
+  claim every at, ability in strand {
+    pieces = pieces_of(history, ability)
+    result[at].status is not :not_yet or any since: time.Date {
+      began_on(since, pieces, :not_yet, ability.need, window)
+        and result[at].is_settled
+          == (all_agree_from(since, pieces, :not_yet, window) and every above in ability.harder {
+            above < strand.size
+              and not was_shown_from(since, pieces_of(history, strand[above]), window)
+          })
+    }
+  }
+
+  // Of the other statuses, only an inferred one is settled.
+  claim every finding in result {
+    finding.status is :shown | :not_yet or finding.is_settled == (finding.status is :inferred)
   }
 
   weighings = strand.map(ability => weigh(pieces_of(history, ability), ability.need, window))

@@ -68,6 +68,15 @@ pub fn place(progression: Progression, learner: Learner, on: time.Date) -> Place
     }
   }
 
+  // All that `find_all` claims holds of the placement.
+  claim every skill: Skill {
+    result.skills.at(skill).abilities
+      == find_all(progression.strands.at(skill), learner.histories.at(skill), Window {
+        today: on,
+        recent_days: progression.recent_days,
+      })
+  }
+
   // Each level, and then the class, follows from those statuses.
   claim every skill: Skill {
     result.skills.at(skill) == profile_skill(result.skills.at(skill).abilities)

@@ -68,6 +68,42 @@ pub spec fn wins(pieces: [Piece], outcome: Outcome, need: Need, window: Window) 
   }
 }
 
+// Whether every recent occasion from `day` onward has this outcome.
+pub spec fn all_agree_from(
+  day: time.Date,
+  pieces: [Piece],
+  outcome: Outcome,
+  window: Window,
+) -> Bool {
+  opaque
+  every piece in pieces {
+    if window.has(piece.occasion.date) and piece.occasion.date >= day { piece.outcome() == outcome }
+  }
+}
+
+pub spec fn was_shown_from(day: time.Date, pieces: [Piece], window: Window) -> Bool {
+  opaque
+  any piece in pieces {
+    window.has(piece.occasion.date)
+      and piece.occasion.date >= day
+      and piece.outcome() == Outcome.shown
+  }
+}
+
+// Whether `since` is the last day from which the outcome has enough evidence.
+pub spec fn began_on(
+  since: time.Date,
+  pieces: [Piece],
+  outcome: Outcome,
+  need: Need,
+  window: Window,
+) -> Bool {
+  opaque
+  every day: time.Date {
+    is_enough_from(day, pieces, outcome, need, window) == (day <= since)
+  }
+}
+
 pub fn weigh(pieces: [Piece], need: Need, window: Window) -> Weighing {
   // Nothing is decided without the evidence that the teachers ask for.
   claim if result.decision is some(decided) { is_enough(pieces, decided.outcome, need, window) }
@@ -81,9 +117,17 @@ pub fn weigh(pieces: [Piece], need: Need, window: Window) -> Weighing {
   claim (result.decision?.outcome == Outcome.shown) == wins(pieces, :shown, need, window)
   claim (result.decision?.outcome == Outcome.not_yet) == wins(pieces, :not_yet, need, window)
   claim if result.decision is some(decided) {
-    every day: time.Date {
-      is_enough_from(day, pieces, decided.outcome, need, window) == (day <= decided.since)
-    }
+    began_on(decided.since, pieces, decided.outcome, need, window)
+  }
+
+  // The pieces that it keeps are exactly the recent ones.
+  claim is_permutation(result.recent, pieces.filter(piece => window.has(piece.occasion.date)))
+  claim if result.decision is some(decided) {
+    result.is_unanimous() == all_agree_from(decided.since, pieces, decided.outcome, window)
+  }
+
+  claim every day: time.Date {
+    result.has_showing_from(day) == was_shown_from(day, pieces, window)
   }
 
   shown_since = enough_since(pieces, :shown, need, window)
@@ -173,6 +217,11 @@ pub fn Weighing.standing(self) -> List<Piece> {
 
 // Whether it's decided, and nothing since the deciding evidence began says otherwise.
 pub fn Weighing.is_unanimous(self) -> Bool {
+  claim result
+    == (@decision is some(decided) and every piece in @recent {
+      piece.occasion.date < decided.since or piece.outcome() == decided.outcome
+    })
+
   @decision is some(decided) and @standing().all(piece => piece.outcome() == decided.outcome)
 }
 
