@@ -3,7 +3,7 @@
 import ./findings { Finding }
 import ./levels { SkillProfile, reaches }
 import ./progression { Class }
-import ./skills { BySkill }
+import ./skills { BySkill, Skill }
 
 pub data ClassSuggestion {
   name: Text?,  // None means that the learner hasn't yet met the needs of any class.
@@ -22,6 +22,20 @@ spec fn needs_an_inference(class: Class, skills: BySkill<SkillProfile>) -> Bool 
   }
 }
 
+spec fn is_confirmed(class: Class, skills: BySkill<SkillProfile>) -> Bool {
+  every needed in class.requirements {
+    every finding in skills.at(needed.skill).abilities {
+      finding.level.rank > needed.level.rank or finding.is_settled
+    }
+  }
+}
+
+spec fn is_ruled_out(class: Class, skills: BySkill<SkillProfile>) -> Bool {
+  any needed in class.requirements {
+    not reaches(skills.at(needed.skill).could_reach, needed.level.rank)
+  }
+}
+
 pub fn suggest(classes: [Class], skills: BySkill<SkillProfile>) -> ClassSuggestion {
   // The class is the last one whose needs are met, and there's one whenever any is met. It's marked
   // exactly when it rests on an inference.
@@ -35,6 +49,13 @@ pub fn suggest(classes: [Class], skills: BySkill<SkillProfile>) -> ClassSuggesti
     }
   } else {
     not result.rests_on_inference
+  }
+
+  // It's settled exactly when all that it needs is, and every later class is ruled out.
+  claim result.is_settled == match classes.find_last_where(class => meets_needs(class, skills)) {
+    some(at) => is_confirmed(classes[at], skills)
+      and every later in at + 1..classes.size { is_ruled_out(classes[later], skills) }
+    none => every class in classes { is_ruled_out(class, skills) }
   }
 
   chosen = classes.find_last_where(class => meets_needs(class, skills))
@@ -72,4 +93,15 @@ fn findings_needed(class: Class, skills: BySkill<SkillProfile>) -> List<Finding>
   class.requirements.flat_map(needed => {
     skills.at(needed.skill).abilities.filter(finding => finding.level.rank <= needed.level.rank)
   })
+}
+
+pub proof fn settled_levels_settle_the_class(classes: [Class], skills: BySkill<SkillProfile>) {
+  require every skill: Skill {
+    profile = skills.at(skill)
+    profile.level?.rank == profile.could_reach?.rank and every finding in profile.abilities {
+      if reaches(profile.level, finding.level.rank) { finding.is_settled }
+    }
+  }
+
+  claim if suggest(classes, skills) returns suggested { suggested.is_settled }
 }

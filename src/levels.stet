@@ -44,12 +44,23 @@ pub fn profile_skill(abilities: [Finding]) -> SkillProfile {
     any finding in abilities { finding.level == level }
   }
 
-  // Only a "not yet" rules a level out, and never a lack of evidence.
+  // Only a settled "not yet" rules a level out, and never a lack of evidence.
   claim every finding in abilities {
-    reaches(result.could_reach, finding.level.rank) or any other in abilities {
-      other.level.rank <= finding.level.rank and other.status is :not_yet
+    reaches(result.could_reach, finding.level.rank) == every other in abilities {
+      other.level.rank > finding.level.rank or other.status is not :not_yet or not other.is_settled
     }
   }
+
+  // It's settled exactly when the abilities up to it are, and the levels above it are ruled out.
+  claim result.is_settled == every finding in abilities {
+    if reaches(result.level, finding.level.rank) {
+      finding.is_settled
+    } else {
+      not reaches(result.could_reach, finding.level.rank)
+    }
+  }
+
+  claim if result.is_settled { result.level?.rank == result.could_reach?.rank }
 
   // A level is marked exactly when it depends on an inferred ability.
   claim result.rests_on_inference == any finding in abilities {
@@ -63,7 +74,7 @@ pub fn profile_skill(abilities: [Finding]) -> SkillProfile {
     level,
     could_reach,
     rests_on_inference: counted.any(finding => finding.status is :inferred),
-    is_settled: level == could_reach and counted.all(finding => finding.is_settled),
+    is_settled: level?.rank == could_reach?.rank and counted.all(finding => finding.is_settled),
     abilities,
   }
 }

@@ -10,7 +10,7 @@ import ./names { key }
 import ./progression { Progression }
 import ./records { Learner, Mark, Records }
 import ./skills { BySkill, Skill, by_skill }
-import ./suggestions { Suggestion }
+import ./suggestions { Suggestion, something_is_due }
 import ./weighing { Window }
 
 pub data Placement {
@@ -83,6 +83,7 @@ pub fn place(progression: Progression, learner: Learner, on: time.Date) -> Place
   }
 
   claim result.class == classes.suggest(progression.classes, result.skills)
+  claim result.observe_next == suggestions.suggest(progression, result.skills)
 
   window = Window { today: on, recent_days: progression.recent_days }
   skills = by_skill(skill => {
@@ -167,5 +168,40 @@ pub proof fn every_not_yet_was_observed(
       outcome: :not_yet,
       occasion: piece.occasion.name,
     })
+  }
+}
+
+// If a level isn't settled, my teachers are given one of that skill's abilities to observe.
+pub proof fn uncertain_levels_get_suggestions(
+  progression: Progression,
+  learner: Learner,
+  skill: Skill,
+  on: time.Date,
+) {
+  claim if place(progression, learner, on) returns placed {
+    placed.skills.at(skill).is_settled or any ability in progression.strands.at(skill) {
+      any next in placed.observe_next { next.ability == ability.name }
+    }
+  }
+
+  if place(progression, learner, on) returns placed { something_is_due(placed.skills.at(skill)) }
+}
+
+// If my class isn't settled, then nor is one of my levels, so that gets a suggestion too.
+pub proof fn uncertain_classes_get_suggestions(
+  progression: Progression,
+  learner: Learner,
+  on: time.Date,
+) {
+  claim if place(progression, learner, on) returns placed {
+    placed.class.is_settled or not placed.observe_next.is_empty()
+  }
+
+  if place(progression, learner, on) returns placed and placed.observe_next.is_empty() {
+    prove every skill: Skill { placed.skills.at(skill).is_settled } by {
+      uncertain_levels_get_suggestions(progression, learner, skill, on)
+    }
+
+    classes.settled_levels_settle_the_class(progression.classes, placed.skills)
   }
 }

@@ -5,7 +5,7 @@ import ./evidence { Outcome, Piece }
 import ./findings { Finding }
 import ./levels { SkillProfile, reaches }
 import ./progression { Ability, Class, Progression }
-import ./skills { BySkill, Skill }
+import ./skills { BySkill, Skill, by_skill }
 
 // The most pressing comes first.
 pub table Reason | label: Str {
@@ -26,26 +26,70 @@ pub data Suggestion {
   untried_settings: List<Text>,
 }
 
+// Whether the ability isn't settled or ruled out, and every level below it has been reached.
+pub spec fn is_due(finding: Finding, profile: SkillProfile) -> Bool {
+  not finding.is_settled
+    and reaches(profile.could_reach, finding.level.rank)
+    and every other in profile.abilities {
+      other.level.rank >= finding.level.rank or other.status is :shown | :inferred
+    }
+}
+
 // Returns the most pressing first, and within that the lowest level, and then the nearest to done.
 pub fn suggest(progression: Progression, skills: BySkill<SkillProfile>) -> List<Suggestion> {
-  open_classes = classes.still_open(progression.classes, skills)
-  var ranked = List<(Size, Suggestion)>()
-  for skill in Skill.all {
-    profile = skills.at(skill)
-    next_rank = profile.abilities
-      .filter(finding => not finding.status.is_held)
-      .map(finding => finding.level.rank)
-      .min()
-    for at, ability in progression.strands.at(skill) {
-      finding = profile.abilities[at]
-      if not is_worth_observing(finding, profile, next_rank) { continue }
-      settles = reason_for(finding, skill, open_classes)
-      ranked.push((ability.level.rank, plan(ability, finding, settles, progression.settings)))
+  // Every ability that's due is suggested.
+  claim every skill: Skill {
+    every at, ability in progression.strands.at(skill) {
+      if skills.at(skill).abilities.get(at) is some(finding) and is_due(finding, skills.at(skill)) {
+        any next in result { next.ability == ability.name }
+      }
     }
   }
 
+  open_classes = classes.still_open(progression.classes, skills)
+  found = by_skill(skill => ranked_in(skill, progression, skills.at(skill), open_classes))
+  var ranked = found.listening + found.speaking + found.reading + found.writing
   ranked.sort_by(((rank, suggestion)) => (Int(suggestion.settles), rank, suggestion.occasions))
   ranked.map(((_, suggestion)) => suggestion)
+}
+
+// One skill's suggestions, each with its level's rank.
+fn ranked_in(
+  skill: Skill,
+  progression: Progression,
+  profile: SkillProfile,
+  open_classes: [Class],
+) -> List<(Size, Suggestion)> {
+  claim every at, ability in progression.strands.at(skill) {
+    if profile.abilities.get(at) is some(finding) and is_due(finding, profile) {
+      any next in result { next.1.ability == ability.name }
+    }
+  }
+
+  next_rank = profile.abilities
+    .filter(finding => not finding.status.is_held)
+    .map(finding => finding.level.rank)
+    .min()
+  prove every finding in profile.abilities {
+    if is_due(finding, profile) and next_rank is some(next) { finding.level.rank <= next }
+  }
+
+  strand = progression.strands.at(skill)
+  var ranked = List<(Size, Suggestion)>()
+  for at, ability in strand {
+    invariant every done in 0..at {
+      if profile.abilities.get(done) is some(finding) and is_due(finding, profile) {
+        any next in ranked { next.1.ability == strand[done].name }
+      }
+    }
+
+    finding = profile.abilities[at]
+    if not is_worth_observing(finding, profile, next_rank) { continue }
+    settles = reason_for(finding, skill, open_classes)
+    ranked.push((ability.level.rank, plan(ability, finding, settles, progression.settings)))
+  }
+
+  ranked
 }
 
 // Abilities beyond the next level wait their turn, unless the learner has begun to show them.
@@ -97,4 +141,23 @@ fn latest_showings(oldest_first: [Piece]) -> List<Piece> {
   doubt =
     oldest_first.last_where(piece => piece.outcome() != Outcome.shown) else return oldest_first
   oldest_first.filter(piece => piece.occasion.date > doubt.occasion.date)
+}
+
+pub proof fn something_is_due(profile: SkillProfile) {
+  require levels.profile_skill(profile.abilities) returns _
+  require levels.profile_skill(profile.abilities) == profile
+  require every finding in profile.abilities {
+    if finding.is_settled { finding.status is :shown | :inferred | :not_yet }
+  }
+
+  claim profile.is_settled or any finding in profile.abilities { is_due(finding, profile) }
+
+  if profile.abilities.first_where(
+    one => reaches(profile.level, one.level.rank) and not one.is_settled
+  ) is some(doubted) {
+    prove is_due(doubted, profile)
+  } else if profile.abilities.filter(one => not one.status.is_held).min_by(one => one.level.rank)
+      is some(lowest) {
+    prove profile.is_settled or is_due(lowest, profile)
+  }
 }
