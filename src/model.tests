@@ -8,6 +8,7 @@ import ./findings { Finding, Status }
 import ./fixtures { Seen }
 import ./generated { Case, Draw }
 import ./placement { Placement }
+import ./progression { Progression, ProgressionProblem }
 import ./skills { Skill }
 import ./suggestions { Reason }
 
@@ -316,6 +317,30 @@ test "the generated progressions reach every status, settled or not, and every c
   expect reached.keys().sorted().join(", ")
     == "disputed, harder, not observed, not yet, out of date, overtaken, "
       + "settled inferred, settled not yet, settled shown, shown, slipped, undecided"
+}
+
+test "one more prerequisite is refused only across skills, up a level or in a circle" (
+  draw: Draw,
+  first: u8,
+  second: u8,
+) {
+  for case in draw.cases() {
+    var changed = copy case.definition
+    at = Int(first) % changed.abilities.size
+    harder = case.definition.abilities[at]
+    simpler = case.definition.abilities[Int(second) % changed.abilities.size]
+    changed.abilities[at].prerequisites.push(simpler.name)
+
+    if simpler.skill != harder.skill {
+      expect Progression(changed) fails ProgressionProblem.prerequisite_in_other_skill(_, _)
+    } else if rank_of(case, simpler.level) > rank_of(case, harder.level) {
+      expect Progression(changed) fails ProgressionProblem.prerequisite_at_higher_level(_, _)
+    } else if simpler == harder or builds_on(case, simpler, harder) {
+      expect Progression(changed) fails ProgressionProblem.circular_prerequisites(_)
+    } else {
+      expect Progression(changed) succeeds
+    }
+  }
 }
 
 fn summary(result: Placement) -> Text {

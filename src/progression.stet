@@ -38,6 +38,10 @@ pub type Progression {
   // The index lists each ability's name at its position.
   claim @ability_index.keys().size == @abilities.size
   claim every at, ability in @abilities { @ability_index.keys()[at] == key(ability.name) }
+  // Each ability is in its own skill's strand, and in no other.
+  claim every skill: Skill {
+    @strands.at(skill) == @abilities.filter(ability => ability.skill == skill)
+  }
 
 pub type ProgressionProblem =
   | too_few_settings(ability: Text)
@@ -69,12 +73,45 @@ pub fn Progression.from_json(source: [u8]) -> Progression {
   Progression(json.decode_strict<Definition>(source))
 }
 
+spec fn is_as_written(
+  ability: Ability,
+  written: AbilityDefinition,
+  definition: Definition,
+) -> Bool {
+  level = definition.levels.get(ability.level.rank) else return false
+  ability.name == written.name
+    and ability.skill == written.skill
+    and ability.level.name == level.name
+    and ability.may_be_inferred == written.may_be_inferred
+    and ability.need == match (written.evidence, level.evidence) {
+      (some(own), _) => own
+      (none, some(of_level)) => of_level
+      (none, none) => definition.evidence
+    }
+}
+
 pub fn Progression.new(definition: Definition) -> Progression {
+  // Each ability has the skill, the level, the permission and the need that the teachers wrote.
+  claim if succeeds {
+    result.recent_days == definition.recent_days
+      and result.abilities.size == definition.abilities.size
+      and every at, written in definition.abilities {
+        ability = result.abilities[at]
+        is_as_written(ability, written, definition)
+          and key(ability.level.name) == key(written.level)
+      }
+  }
+
   setting_index = Index.of(:setting, definition.settings)
   level_index = Index.of(:level, definition.levels.map(level => level.name))
   ability_index = Index.of(:ability, definition.abilities.map(ability => ability.name))
 
   var abilities = definition.abilities.map(written => resolve(written, definition, level_index))
+  prove every at, written in definition.abilities {
+    is_as_written(abilities[at], written, definition)
+      and key(abilities[at].level.name) == key(written.level)
+  }
+
   prerequisites = definition.abilities.map(written => {
     written.prerequisites.map(name => Int(ability_index.position(name)))
   })
@@ -109,6 +146,12 @@ pub fn Progression.ability(self, name: Str) -> read Ability {
 }
 
 fn resolve(written: AbilityDefinition, definition: Definition, level_index: Index) -> Ability {
+  claim if succeeds {
+    is_as_written(result, written, definition)
+      and result.level.rank < level_index.keys().size
+      and level_index.keys()[result.level.rank] == key(written.level)
+  }
+
   rank = level_index.position(written.level)
   level = definition.levels[rank]
   need = written.evidence else level.evidence else definition.evidence
@@ -129,7 +172,9 @@ fn resolve(written: AbilityDefinition, definition: Definition, level_index: Inde
 // Fills in each ability's `harder`, given the positions of each one's direct prerequisites.
 fn link_prerequisites(edit abilities: List<Ability>, prerequisites: [List<Int>]) {
   claim abilities.size == (old abilities).size
-  claim every at, ability in abilities { ability.name == (old abilities)[at].name }
+  claim every at, ability in abilities {
+    ability == Ability { ..(old abilities)[at], harder: ability.harder }
+  }
 
   for at, ability in abilities {
     for simpler in prerequisites[at] { check_prerequisite(ability, abilities[simpler]) }
