@@ -1,4 +1,5 @@
 import ./fixtures { decided, not_yet, placed, shown }
+import ./generated { Draw }
 
 test "each kind of contradiction is put in words" {
   seen = decided("chat", :shown) + [shown("greet", "home", 2), not_yet("greet", "class", 1)]
@@ -20,4 +21,35 @@ test "an observation that's dated in the future isn't left out silently" {
   result = placed([shown("greet", "home", -9), shown("hear", "home", -9), shown("hear", "home", 0)])
   note = "\nleft out, as dated after 2027-01-07: home -9\n"
   expect profile(result).ends_with(note) and roster([result, result]).ends_with(note)
+}
+
+test "whatever is inferred or unsettled is marked in print, and nothing else is" (draw: Draw) {
+  for case in draw.cases() {
+    result = case.placed()
+    (in_full, in_brief) = (profile(result), roster([result]))
+    sections = in_full.split_text("\n\n").list()
+    cells = in_brief.lines()[1].split_text("  ").filter(cell => not cell.is_blank())
+    expect_marks(
+      sections[0].lines()[1],
+      cells[5],
+      result.class.rests_on_inference,
+      result.class.is_settled,
+    )
+
+    for at, skill in Skill.all {
+      in_skill = result.skills.at(skill)
+      lines = sections[at + 1].lines()
+      expect_marks(lines[0], cells[at + 1], in_skill.rests_on_inference, in_skill.is_settled)
+      for row, finding in in_skill.abilities {
+        expect lines[row + 1].contains("inferred") == (finding.status is :inferred)
+        expect lines[row + 1].contains("from \"{finding.inferred_from else ""}\"")
+          == (finding.status is :inferred)
+      }
+    }
+  }
+}
+
+fn expect_marks(heading: Str, cell: Str, is_inferred: Bool, is_settled: Bool) {
+  expect heading.contains("partly inferred") == is_inferred and cell.contains("*") == is_inferred
+  expect heading.contains("not settled") != is_settled and cell.contains("?") != is_settled
 }
