@@ -41,6 +41,8 @@ pub type Records {
   occasions: List<Occasion> = [],
   learner_index: Index,
   occasion_index: Index,
+  // Teachers aren't listed beforehand, so this has each one's first spelling, by its key.
+  teachers: Map<Text, Text> = Map(),
   // Every observation that has been accepted. Only proofs see it, so it takes no memory.
   pub readonly accepted: ProofOnly<List<Entry>> = proof_only([]),
 }
@@ -151,11 +153,13 @@ pub fn Records.observe(edit self, observation: Observation) {
   learner_at = @learner_index.position(observation.learner)
   ability = @progression.ability(observation.ability)
   occasion = @occasions[@occasion_index.position(observation.occasion)]
-  if key(observation.teacher).is_empty() { fail NameProblem.blank(:teacher) }
+  teacher_key = key(observation.teacher)
+  if teacher_key.is_empty() { fail NameProblem.blank(:teacher) }
 
+  teacher = @teachers.get_or_insert(teacher_key, observation.teacher)
   edit history = @learners[learner_at].histories.at(ability.skill)
   edit seen = history.get_or_insert(ability.name, Evidence())
-  seen.record(occasion, observation.teacher, observation.outcome)
+  seen.record(occasion, teacher, observation.outcome)
 
   spec entry = Entry {
     learner: key(observation.learner),

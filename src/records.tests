@@ -39,6 +39,11 @@ test "an observation leaves other learners, and the skill's other abilities, as 
   expect office.learner("Hēmi").histories.speaking["chat"] == before[0].histories.speaking["chat"]
 }
 
+test "one teacher isn't made into two by their spelling" {
+  office = records_of(["Mere", " MERE", "Mēre"].map(teacher => shown("greet", "class", 1, teacher)))
+  expect greetings(office)[0].shown_by == ["Mere", "Mēre"]
+}
+
 test "two teachers don't outvote a third" {
   office = records_of([
     shown("greet", "class", 1, "Mere"),
