@@ -80,6 +80,12 @@ pub fn find_all(strand: [Ability], history: History, window: Window) -> List<Fin
       and is_supported(result[at], ability, pieces_of(history, ability), window)
   }
 
+  // A not yet has an occasion on which a teacher recorded it.
+  claim every at, ability in strand {
+    result[at].status is not :not_yet
+      or any piece in pieces_of(history, ability) { piece.has_record_of(:not_yet) }
+  }
+
   // An inference always comes from a harder ability that's shown, and never from another inference.
   claim every at, ability in strand {
     if result[at].inferred_from is some(name) { is_shown_above(name, ability, result) }

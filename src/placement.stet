@@ -3,7 +3,6 @@
 import json { Json }
 import time
 import ./classes { ClassSuggestion }
-import ./evidence { Outcome }
 import ./findings { find_all, is_shown_above, is_supported, pieces_of }
 import ./levels { SkillProfile, profile_skill }
 import ./names { key }
@@ -151,10 +150,8 @@ pub proof fn every_not_yet_was_observed(
 
   learner = office.learners[who]
   ability = office.progression.strands.at(skill)[at]
-  window = Window { today: on, recent_days: office.progression.recent_days }
-  counted = pieces_of(learner.histories.at(skill), ability)
-    .filter(piece => window.has(piece.occasion.date) and piece.outcome() == Outcome.not_yet)
-  if counted.first() is some(piece) {
+  pieces = pieces_of(learner.histories.at(skill), ability)
+  if pieces.first_where(piece => piece.has_record_of(:not_yet)) is some(piece) {
     prove learner.has(Mark {
       skill,
       ability: ability.name,

@@ -5,7 +5,7 @@ import ./evidence { Outcome, Piece }
 import ./findings { Finding }
 import ./levels { SkillProfile, reaches }
 import ./progression { Ability, Class, Progression }
-import ./skills { BySkill, Skill, by_skill }
+import ./skills { BySkill, Skill }
 
 // The most pressing comes first.
 pub table Reason | label: Str {
@@ -28,6 +28,7 @@ pub data Suggestion {
 
 // Whether the ability isn't settled or ruled out, and every level below it has been reached.
 pub spec fn is_due(finding: Finding, profile: SkillProfile) -> Bool {
+  opaque
   not finding.is_settled
     and reaches(profile.could_reach, finding.level.rank)
     and every other in profile.abilities {
@@ -47,10 +48,25 @@ pub fn suggest(progression: Progression, skills: BySkill<SkillProfile>) -> List<
   }
 
   open_classes = classes.still_open(progression.classes, skills)
-  found = by_skill(skill => ranked_in(skill, progression, skills.at(skill), open_classes))
-  var ranked = found.listening + found.speaking + found.reading + found.writing
+  var ranked =
+    Skill.all.flat_map(skill => ranked_in(skill, progression, skills.at(skill), open_classes))
+  spec unsorted = ranked
+  prove every skill: Skill {
+    every at, ability in progression.strands.at(skill) {
+      if skills.at(skill).abilities.get(at) is some(finding) and is_due(finding, skills.at(skill)) {
+        any next in unsorted { next.1.ability == ability.name }
+      }
+    }
+  } by {
+    prove Skill.all.has(skill)
+  }
+
   ranked.sort_by(((rank, suggestion)) => (Int(suggestion.settles), rank, suggestion.occasions))
-  ranked.map(((_, suggestion)) => suggestion)
+  in_order = ranked.map(((_, suggestion)) => suggestion)
+
+  // Sorting loses none of them.
+  prove every next in unsorted { in_order.has(next.1) }
+  in_order
 }
 
 // One skill's suggestions, each with its level's rank.

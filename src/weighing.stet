@@ -30,6 +30,7 @@ pub data Weighing {
 
 // Whether there are enough recent occasions with this outcome, in enough different settings.
 pub spec fn is_enough(pieces: [Piece], outcome: Outcome, need: Need, window: Window) -> Bool {
+  opaque
   counted = pieces.filter(piece => window.has(piece.occasion.date) and piece.outcome() == outcome)
   counted.size >= need.occasions
     and Set.of(counted.map(piece => piece.occasion.setting)).size >= need.settings
@@ -107,6 +108,9 @@ pub spec fn began_on(
 pub fn weigh(pieces: [Piece], need: Need, window: Window) -> Weighing {
   // Nothing is decided without the evidence that the teachers ask for.
   claim if result.decision is some(decided) { is_enough(pieces, decided.outcome, need, window) }
+  claim if result.decision is some(decided) {
+    any piece in pieces { piece.outcome() == decided.outcome }
+  }
 
   // With that evidence it is decided, unless the other outcome has enough too.
   claim if is_enough(pieces, :shown, need, window) != is_enough(pieces, :not_yet, need, window) {
