@@ -177,7 +177,7 @@ pub fn Records.observe(edit self, observation: Observation) {
     occasion: occasion.name,
   })
 
-  prove every at, learner in @learners { learner.name == (old @learners)[at].name }
+  // The only new mark is the one that this entry accounts for.
   prove every at, learner in @learners {
     every mark: Mark {
       if learner.has(mark) {

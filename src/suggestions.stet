@@ -168,12 +168,13 @@ pub proof fn something_is_due(profile: SkillProfile) {
 
   claim profile.is_settled or any finding in profile.abilities { is_due(finding, profile) }
 
-  if profile.abilities.first_where(
-    one => reaches(profile.level, one.level.rank) and not one.is_settled
-  ) is some(doubted) {
+  reached = profile.abilities.filter(one => reaches(profile.level, one.level.rank))
+  missing = profile.abilities.filter(one => not one.status.is_held)
+  if reached.first_where(one => not one.is_settled) is some(doubted) {
+    // Either an ability that the level rests on is in doubt,
     prove is_due(doubted, profile)
-  } else if profile.abilities.filter(one => not one.status.is_held).min_by(one => one.level.rank)
-      is some(lowest) {
+  } else if missing.min_by(one => one.level.rank) is some(lowest) {
+    // or the lowest one that's missing isn't ruled out.
     prove profile.is_settled or is_due(lowest, profile)
   }
 }

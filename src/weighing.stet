@@ -188,8 +188,6 @@ fn last_needed(pieces: [Piece], need: Need) -> Size {
       settings.has(setting) == pieces[..at].map(one => one.occasion.setting).has(setting)
     }
 
-    invariant not meets(pieces[..at], need)
-
     _ = settings.add(piece.occasion.setting)
     proof counts_settings(settings, pieces[..at + 1])
     if at + 1 >= need.occasions and settings.size >= need.settings { return at }

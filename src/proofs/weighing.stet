@@ -2,13 +2,6 @@
 
 part of weighing
 
-proof fn subset_is_no_larger(few: SpecSet<Text>, many: SpecSet<Text>) {
-  require every one in few.keys() { many.has(one) }
-  claim few.size() <= many.size()
-
-  pigeonhole(few.keys(), one => one, many.keys())
-}
-
 proof fn counts_settings(settings: Set<Text>, pieces: [Piece]) {
   require every setting: Text {
     settings.has(setting) == pieces.map(piece => piece.occasion.setting).has(setting)
@@ -18,16 +11,17 @@ proof fn counts_settings(settings: Set<Text>, pieces: [Piece]) {
 
   listed = SpecSet.of(pieces.map(piece => piece.occasion.setting))
   pigeonhole(settings.keys(), one => one, listed.keys())
-  pigeonhole(listed.keys(), one => one, settings.keys())
 }
 
 proof fn more_still_meets(few: [Piece], many: [Piece], need: Need) {
   require few.size <= many.size, every piece in few { many.has(piece) }
   claim if meets(few, need) { meets(many, need) }
 
-  subset_is_no_larger(
-    SpecSet.of(few.map(piece => piece.occasion.setting)),
-    SpecSet.of(many.map(piece => piece.occasion.setting)),
+  // Each of the few's settings is one of the many's.
+  pigeonhole(
+    SpecSet.of(few.map(piece => piece.occasion.setting)).keys(),
+    setting => setting,
+    SpecSet.of(many.map(piece => piece.occasion.setting)).keys(),
   )
 }
 
@@ -43,11 +37,9 @@ proof fn order_is_ignored(one: [Piece], other: [Piece], day: time.Date, need: Ne
   claim meets(from_day(one, day), need) == meets(from_day(other, day), need)
 
   prove from_day(one, day).size == from_day(other, day).size <= one.size
-  prove every piece in from_day(one, day) { from_day(other, day).has(piece) }
   prove every piece in from_day(other, day) { from_day(one, day).has(piece) }
 
   more_still_meets(from_day(one, day), from_day(other, day), need)
-  more_still_meets(from_day(other, day), from_day(one, day), need)
 }
 
 proof fn met_with_prefix(pieces: [Piece], size: Size, day: time.Date, need: Need) {
@@ -56,8 +48,6 @@ proof fn met_with_prefix(pieces: [Piece], size: Size, day: time.Date, need: Need
   claim meets(from_day(pieces, day), need)
 
   count_join(pieces[..size], pieces[size..], piece => piece.occasion.date >= day)
-  prove pieces[..size].count(piece => piece.occasion.date >= day) == size
-  prove size <= from_day(pieces, day).size <= pieces.size
   more_still_meets(pieces[..size], from_day(pieces, day), need)
 }
 
@@ -67,8 +57,6 @@ proof fn unmet_within_prefix(pieces: [Piece], size: Size, day: time.Date, need: 
   claim not meets(from_day(pieces, day), need)
 
   count_join(pieces[..size], pieces[size..], piece => piece.occasion.date >= day)
-  prove pieces[size..].count(piece => piece.occasion.date >= day) == 0
-  prove from_day(pieces, day).size <= size
   more_still_meets(from_day(pieces, day), pieces[..size], need)
 }
 
@@ -87,14 +75,16 @@ proof fn met_from_last_needed(pieces: [Piece], newest_first: [Piece], last: Size
   }
 
   since = newest_first[last].occasion.date
-  prove every at in 0..=last { newest_first[at].occasion.date >= since } by {
-    time.epoch_day_is_monotonic(newest_first[at].occasion.date, since)
+
+  // The list was sorted by day number, which puts dates in their own order.
+  prove every at, piece in newest_first {
+    (at > last or piece.occasion.date >= since) and (at < last or piece.occasion.date <= since)
+  } by {
+    time.epoch_day_is_monotonic(piece.occasion.date, since)
+    time.epoch_day_is_monotonic(since, piece.occasion.date)
   }
 
-  prove every at in last..newest_first.size { newest_first[at].occasion.date <= since } by {
-    time.epoch_day_is_monotonic(since, newest_first[at].occasion.date)
-  }
-
+  // That day, or an earlier one, keeps all the pieces that were needed.
   prove every day: time.Date {
     if day <= since { meets(from_day(pieces, day), need) }
   } by {
@@ -102,6 +92,7 @@ proof fn met_from_last_needed(pieces: [Piece], newest_first: [Piece], last: Size
     met_with_prefix(newest_first, last + 1, day, need)
   }
 
+  // A later day loses the last of them, and all that are older.
   prove every day: time.Date {
     if day > since { not meets(from_day(pieces, day), need) }
   } by {
