@@ -76,11 +76,21 @@ pub fn Records.new(take progression: Progression) -> Records {
 }
 
 pub fn Records.add_learner(edit self, name: Str) {
+  claim @learners.size == (old @learners).size + if succeeds { 1 } else { 0 }
+  claim every at, before in old @learners { identical(@learners[at], before) }
+
   @learner_index.add(name)
   @learners.push(Learner { name, histories: by_skill(_ => Map<Text, Evidence>()) })
 }
 
 pub fn Records.add_occasion(edit self, occasion: Occasion) {
+  claim identical(@learners, old @learners)
+  claim if succeeds {
+    @occasions.last() is some(listed)
+      and listed.name == occasion.name
+      and listed.date == occasion.date
+  }
+
   setting: Text = @progression.setting(occasion.setting)
   @occasion_index.add(occasion.name)
   @occasions.push(Occasion { ..occasion, setting })
@@ -130,6 +140,13 @@ pub fn Records.observe(edit self, observation: Observation) {
             before.histories.at(skill).get(other),
           )
       }
+    }
+  }
+
+  // Nothing that was recorded before is lost, even of the same ability.
+  claim every at, before in old @learners {
+    every mark: Mark {
+      if before.has(mark) { @learners[at].has(mark) }
     }
   }
 
