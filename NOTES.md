@@ -41,7 +41,8 @@
   each occasion that decides it is on a later day than every recent showing of one that builds on it.
 - Only a settled not yet rules out a level, or a class that needs that level.
 - A disagreement or a slip stops being flagged once later occasions decide the ability. A not yet
-  below a shown ability stays flagged, but isn't suggested again once it's settled.
+  below a shown ability stays flagged, but isn't suggested again once it's settled. One that's
+  reopened by too few showings to decide the harder ability isn't flagged.
 - Abilities above the next level are suggested only if they're contradicted, or the learner has begun
   to show them and their level isn't ruled out.
 - Someone who hasn't been observed is offered a class that has no needs, marked as not settled.

@@ -41,6 +41,8 @@ To start your own folder, copy example/. Its progression is made up, and isn't a
 - **A level** is reached when the skill's abilities at that level and below are all shown or inferred.
 - **The class** is the last one listed whose `needs` are met. One that needs only listening suits
   people who understand well but rarely speak.
+- **Settled** means that no more observations are needed. Only a settled not yet rules out a level,
+  and it isn't settled if an ability that builds on it has been shown since its evidence began.
 - **A contradiction** is teachers disagreeing about an occasion, an ability that was shown and then
   wasn't, or a prerequisite recorded as not yet when a harder ability is shown.
 - **What to observe next** starts with contradictions, then what bears on the class, and then the
@@ -70,25 +72,52 @@ Everything in src/ but main.stet is the library, which uses no files and no cloc
 
 ## What's proved
 
-These hold of every placement that the library returns.
+Of the records:
+- An observation is accepted exactly when its learner, ability and occasion are listed and it has a
+  teacher. Its outcome goes on that learner's record, and no earlier one is lost. Every other learner
+  and every other ability is left as it was, and one that's refused changes nothing.
+- A learner's record has no outcome that wasn't observed of that learner and that ability.
+- An ability's evidence has each listed occasion once, however many teachers recorded it.
+- Each ability has the skill, the level, the need and the permission to infer that it was defined with.
 
-- An ability with no observations is never reported as not yet, or as shown. Either status needs
-  the ability's own number of recent occasions and settings.
-- A skill's profile depends on no other skill's evidence, and recording an observation changes no
-  other skill's evidence. So writing can't lower a speaking level.
-- An ability's evidence has each named occasion once, however many teachers recorded it.
-- An ability that counts without enough evidence of its own is marked as inferred, and so is a level
-  that rests on it. That only happens where it's permitted, and never against a recent not yet.
-- A level is reached exactly when every ability up to it is shown or inferred, and only a not yet
-  rules one out. The class is the last one whose needs are met.
+Of every placement that the library returns:
+- An ability is only reported as not yet if a teacher recorded that, of that learner and that ability.
+- It's shown, or not yet, exactly when that outcome is the first to have enough recent occasions and
+  settings, reading from the newest back.
+- Such an ability is settled exactly when every occasion since its deciding evidence began agrees,
+  and, for a not yet, no harder ability has been shown on or after that day.
+- A skill's profile depends on no other skill's evidence. So writing can't lower a speaking level.
+- An ability that counts without enough evidence of its own is marked as inferred, and names a harder
+  one that's shown. That only happens where it's permitted, and never against a recent not yet. A
+  level or a class is marked exactly when it needs an inferred ability.
+- A level is reached exactly when every ability up to it is shown or inferred, and ruled out exactly
+  when one of those is a settled not yet. The class is the last one whose needs are met.
+- A level or a class is settled exactly when the abilities that it needs are, and all later ones are
+  ruled out. If a level isn't, an ability in that skill is suggested. If the class isn't, some ability is.
+
+## Where the proofs stop
+
+- They begin at a `Definition` and at calls of `Records`, and end at a `Placement`. They don't cover
+  reading or printing, or show that a call never panics. What they say of the records doesn't cover
+  a `Learner` that you build by hand.
+- "Harder" is each ability's list of those that build on it, and a class's needs are the levels that
+  were looked up for it. Working out those two from the definition is only tested.
+- Two names are the same if they have the same key. Which spellings share a key is only tested.
 
 ## What's only tested
 
-- That an ability gets a status when it has earned it, which outcome wins when both have enough
-  evidence, and that an inference comes from a harder ability that's shown. These, the levels and
-  the class are compared with a plain model, on generated observations.
-- What counts as settled, and that following the suggestions settles every placement.
-- Contradictions, and the mark on a class that rests on an inference.
-- Checking a progression, working out each ability's need, matching names, reading the files and
-  printing. The largest test has 1,000 learners and 600,000 observations, which take about a second
-  and 300 MB.
+On generated progressions and observations, where needs, windows, prerequisites, levels and classes
+all vary (src/generated.tests):
+- Placements are compared with a plain model (src/model.tests). Besides what's proved, that covers
+  the contradictions, that an ability is inferred whenever it may be, telling undecided from out of
+  date and not observed, which classes are still open, and which abilities are suggested, why and in
+  what order.
+- Each suggestion asks for just enough showings, and following the suggestions settles every
+  placement. That's as of one day, since evidence that grows too old can unsettle it again.
+- The order of the rows, and more teachers who agree, change no status, class or suggestion.
+- The roster and the profile mark all that's inferred, and each level or class that isn't settled.
+- Prerequisites that cross skills, go up a level or go in a circle are refused.
+
+On examples: a progression's other checks, matching names, reading the files, the rest of what's
+printed, and exit codes. The largest test has 1,000 learners and 600,000 observations, which take
+about a second and 300 MB.
