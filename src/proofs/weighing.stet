@@ -79,9 +79,6 @@ proof fn met_from_last_needed(pieces: [Piece], newest_first: [Piece], last: Size
   // The list was sorted by day number, which puts dates in their own order.
   prove every at, piece in newest_first {
     (at > last or piece.occasion.date >= since) and (at < last or piece.occasion.date <= since)
-  } by {
-    time.epoch_day_is_monotonic(piece.occasion.date, since)
-    time.epoch_day_is_monotonic(since, piece.occasion.date)
   }
 
   // That day, or an earlier one, keeps all the pieces that were needed.
@@ -96,6 +93,7 @@ proof fn met_from_last_needed(pieces: [Piece], newest_first: [Piece], last: Size
   prove every day: time.Date {
     if day > since { not meets(from_day(pieces, day), need) }
   } by {
+    // As above, it's enough to look at the sorted list.
     order_is_ignored(pieces, newest_first, day, need)
     unmet_within_prefix(newest_first, last, day, need)
   }
