@@ -100,6 +100,31 @@ test "an old not yet doesn't settle someone who has since shown a harder ability
   })
 }
 
+test "one not yet after a showing is flagged, even where one occasion decides" with scenarios {
+  observations = """
+    learner,ability,outcome,occasion,teacher
+    Aroha,follows conversation,shown,October class,Mere
+    Aroha,follows conversation,shown,Matariki 2026,Tama
+    Aroha,converses,shown,Matariki 2026,Tama
+    Aroha,converses,shown,October class,Mere
+    Aroha,gives pepeha,shown,Matariki 2026,Tama
+    Aroha,gives pepeha,shown,October class,Mere
+    Aroha,gives pepeha,not yet,November class,Mere
+    Aroha,gives pepeha,not yet,December hui,Tama
+    """
+  with_example(() => {
+    write_file("office/observations.csv", observations)
+    doubted = run_command("office --on 2026-11-10 --learner Aroha").stdout
+    expect doubted.contains("class: Kōrero Mai, partly inferred, not settled; could be Whakawhiti")
+    expect doubted.contains("shown at October class (2026-10-13) but not at November class")
+    expect doubted.contains("settles a contradiction  1 occasion\n")
+
+    confirmed = run_command("office --on 2026-12-12 --learner Aroha").stdout
+    expect confirmed.contains("class: Kōrero Mai, partly inferred\n")
+    expect not confirmed.contains("contradiction")
+  })
+}
+
 test "JSON has a line for each learner, and marks what's inferred" with scenarios {
   with_example(() => {
     lines = run_command("office --on 2027-01-07 --json").stdout.lines().map(line => "{line}")
