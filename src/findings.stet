@@ -6,7 +6,8 @@ import ./evidence { Outcome, Piece }
 import ./progression { Ability, Level }
 import ./records { History }
 import ./weighing {
-  Weighing, Window, all_agree_from, began_on, is_enough, was_shown_from, weigh, wins,
+  Weighing, Window, all_agree_from, began_on, is_enough, was_shown_but_for_one_day, was_shown_from,
+  weigh, wins,
 }
 
 // An ability that's held counts toward a level. Only `not_yet` counts against one.
@@ -118,6 +119,13 @@ pub fn find_all(strand: [Ability], history: History, window: Window) -> List<Fin
             above < strand.size
               and not was_shown_from(since, pieces_of(history, strand[above]), window)
           })
+    }
+  }
+
+  // One bad day never leaves an ability that I've recently shown as a settled not yet.
+  claim every at, ability in strand {
+    if was_shown_but_for_one_day(pieces_of(history, ability), window) {
+      result[at].status is not :not_yet or not result[at].is_settled
     }
   }
 

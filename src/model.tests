@@ -388,6 +388,31 @@ test "showing an ability as often as suggested settles it, and less doesn't" (dr
   }
 }
 
+// Enough not yets to decide the ability, all on one day that's after every other observation.
+fn bad_day(case: Case, ability: AbilityDefinition) -> List<Seen> {
+  need = model_need(case, ability)
+  settings = case.definition.settings
+  List.filled_by(max(need.occasions, need.settings), session => {
+    Seen { ..fixtures.not_yet(ability.name, settings[session % settings.size], 3), session }
+  })
+}
+
+test "one bad day after a good run is flagged and looked into, and rules nothing out" (draw: Draw) {
+  for case in draw.cases() {
+    before = case.placed()
+    for ability in case.definition.abilities {
+      finding = finding_for(before, ability)
+      if finding.status is not :shown or not finding.is_settled { continue }
+
+      after = Case { ..case, seen: case.seen + bad_day(case, ability) }.placed()
+      expect finding_for(after, ability).contradictions.any(found => found is :slipped(_))
+      expect after.observe_next.any(next => next.ability == ability.name)
+      expect after.skills.at(ability.skill).could_reach
+        == before.skills.at(ability.skill).could_reach
+    }
+  }
+}
+
 test "following the suggestions settles every placement" (draw: Draw, can_do: [Bool; 8]) {
   for start in draw.cases() {
     var case = copy start, result = case.placed(), observed = Set<Text>()

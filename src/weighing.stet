@@ -91,6 +91,22 @@ pub spec fn was_shown_from(day: time.Date, pieces: [Piece], window: Window) -> B
   }
 }
 
+// Whether it was recently shown, and from that day on has been not yet on at most one day.
+pub spec fn was_shown_but_for_one_day(pieces: [Piece], window: Window) -> Bool {
+  opaque
+  any showing in pieces {
+    window.has(showing.occasion.date)
+      and showing.outcome() == Outcome.shown
+      and any day: time.Date {
+        every piece in pieces {
+          if window.has(piece.occasion.date) and piece.outcome() == Outcome.not_yet {
+            piece.occasion.date < showing.occasion.date or piece.occasion.date == day
+          }
+        }
+      }
+  }
+}
+
 // Whether `since` is the last day from which the outcome has enough evidence.
 pub spec fn began_on(
   since: time.Date,
