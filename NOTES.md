@@ -10,6 +10,9 @@
   evidence as "shown", so someone who is only ever seen to be shy in class may stay undecided.
 - **Who is right when teachers disagree about an occasion?** Nobody is outvoted. The occasion counts
   for neither outcome, and is flagged.
+- **Can one bad day undo an ability?** Yes, if it has as many not yets as the teachers ask for, and
+  the level drops. But it's flagged, and nothing is settled until a later day confirms it. The level
+  could be held until then, but that would overrule the teachers' own need for evidence.
 - **How much evidence for a harder ability reopens a not yet?** One recent, undisputed showing of
   any ability that builds on it, even if that's too little to decide the harder one. Teachers are
   asked to look again, which costs less than leaving someone in too low a class.
@@ -39,10 +42,11 @@
 - An ability is settled if it's inferred, or if it's decided and every occasion since its deciding
   evidence began agrees. A not yet must also be newer than the evidence for any harder ability:
   each occasion that decides it is on a later day than every recent showing of one that builds on it.
+  And if the ability itself was recently shown, it must have been not yet on two days from then on.
 - Only a settled not yet rules out a level, or a class that needs that level.
-- A disagreement or a slip stops being flagged once later occasions decide the ability. A not yet
-  below a shown ability stays flagged, but isn't suggested again once it's settled. One that's
-  reopened by too few showings to decide the harder ability isn't flagged.
+- A disagreement or a slip stops being flagged once later occasions decide the ability, and a slip
+  never does on its own day. A not yet below a shown ability stays flagged, but isn't suggested again
+  once it's settled. One that's reopened by too few showings to decide the harder ability isn't flagged.
 - Abilities above the next level are suggested only if they're contradicted, or the learner has begun
   to show them and their level isn't ruled out.
 - Someone who hasn't been observed is offered a class that has no needs, marked as not settled.

@@ -42,7 +42,8 @@ To start your own folder, copy example/. Its progression is made up, and isn't a
 - **The class** is the last one listed whose `needs` are met. One that needs only listening suits
   people who understand well but rarely speak.
 - **Settled** means that no more observations are needed. Only a settled not yet rules out a level,
-  and it isn't settled if an ability that builds on it has been shown since its evidence began.
+  and it isn't settled if an ability that builds on it has been shown since its evidence began, or
+  if it's one bad day after the ability itself was shown.
 - **A contradiction** is teachers disagreeing about an occasion, an ability that was shown and then
   wasn't, or a prerequisite recorded as not yet when a harder ability is shown.
 - **What to observe next** starts with contradictions, then what bears on the class, and then the
@@ -85,7 +86,8 @@ Of every placement that the library returns:
 - It's shown, or not yet, exactly when that outcome is the first to have enough recent occasions and
   settings, reading from the newest back.
 - Such an ability is settled exactly when every occasion since its deciding evidence began agrees,
-  and, for a not yet, no harder ability has been shown on or after that day.
+  and, for a not yet, no harder ability has been shown on or after that day, and it has been not yet
+  on two different days since any recent showing of its own.
 - A skill's profile depends on no other skill's evidence. So writing can't lower a speaking level.
 - An ability that counts without enough evidence of its own is marked as inferred, and names a harder
   one that's shown. That only happens where it's permitted, and never against a recent not yet. A

@@ -21,7 +21,9 @@ pub fn flag(weighing: Weighing, harder_shown: Text?) -> List<Contradiction> {
   var flagged = standing
     .filter(piece => piece.outcome() is none)
     .map(piece => Contradiction.teachers_disagree(piece))
-  if find_slip(standing) is some(slip) { flagged.push(:slipped(slip)) }
+  if (find_slip(standing) else unconfirmed_slip(weighing)) is some(slip) {
+    flagged.push(:slipped(slip))
+  }
 
   is_doubted = weighing.has_doubt() and weighing.decision?.outcome != Outcome.shown
   if is_doubted and harder_shown is some(ability) {
@@ -29,6 +31,12 @@ pub fn flag(weighing: Weighing, harder_shown: Text?) -> List<Contradiction> {
   }
 
   flagged
+}
+
+// One bad day can decide an ability, but only a later day outweighs the showing before it.
+fn unconfirmed_slip(weighing: Weighing) -> Slip? {
+  if not weighing.is_shown_but_for_one_day() { return none }
+  find_slip(try weighing.since_last_showing())
 }
 
 fn find_slip(oldest_first: [Piece]) -> Slip? {

@@ -109,16 +109,18 @@ pub fn find_all(strand: [Ability], history: History, window: Window) -> List<Fin
     }
   }
 
-  // So is a not yet, unless any harder ability has been shown since then.
+  // So is a not yet, unless it's one bad day, or any harder ability has been shown since then.
   claim every at, ability in strand {
     pieces = pieces_of(history, ability)
     result[at].status is not :not_yet or any since: time.Date {
       began_on(since, pieces, :not_yet, ability.need, window)
         and result[at].is_settled
-          == (all_agree_from(since, pieces, :not_yet, window) and every above in ability.harder {
-            above < strand.size
-              and not was_shown_from(since, pieces_of(history, strand[above]), window)
-          })
+          == (all_agree_from(since, pieces, :not_yet, window)
+            and not was_shown_but_for_one_day(pieces, window)
+            and every above in ability.harder {
+              above < strand.size
+                and not was_shown_from(since, pieces_of(history, strand[above]), window)
+            })
     }
   }
 
@@ -147,7 +149,7 @@ fn find(ability: Ability, weighing: Weighing, strand: [Ability], weighings: [Wei
     status,
     inferred_from: if status is :inferred { source?.ability } else { none },
     is_settled: status is :inferred
-      or weighing.is_unanimous() and not is_overtaken(ability, weighing, weighings),
+      or weighing.is_unanimous() and not needs_another_look(ability, weighing, weighings),
     contradictions: contradictions.flag(weighing, source?.ability),
     evidence: weighing.recent,
   }
@@ -165,12 +167,13 @@ fn status_of(ability: Ability, weighing: Weighing, source: Source?) -> Status {
   }
 }
 
-// A "not yet" is worth another look if a harder ability has been shown since its deciding evidence
-// began. One showing is enough for that, even if it's too little to decide the harder ability.
-fn is_overtaken(ability: Ability, weighing: Weighing, weighings: [Weighing]) -> Bool {
+// A "not yet" needs another look if it may be one bad day, or if a harder ability has been shown
+// since its deciding evidence began, even too seldom to decide the harder ability.
+fn needs_another_look(ability: Ability, weighing: Weighing, weighings: [Weighing]) -> Bool {
   decided = weighing.decision else return false
   decided.outcome is :not_yet
-    and ability.harder.any(at => weighings[at].has_showing_from(decided.since))
+    and (weighing.is_shown_but_for_one_day()
+      or ability.harder.any(at => weighings[at].has_showing_from(decided.since)))
 }
 
 // Of the harder abilities that are shown, returns the one with the newest deciding evidence.

@@ -135,9 +135,23 @@ fn standing_rows(case: Case, ability: AbilityDefinition) -> List<Seen> {
   rows_within(case, ability, model_verdict(case, ability)?.days else case.definition.recent_days)
 }
 
+// The recent showings, each with the not yets from its day on, if those are all on one day.
+fn unconfirmed_rows(case: Case, ability: AbilityDefinition) -> List<Seen> {
+  rows = rows_within(case, ability, case.definition.recent_days)
+  agreed(rows, :shown).flat_map(showing => {
+    misses = agreed(rows, :not_yet).filter(miss => miss.age <= showing.age)
+    if Set.of(misses.map(miss => miss.age)).size == 1 { [showing] + misses } else { [] }
+  })
+}
+
+fn is_one_bad_day(case: Case, ability: AbilityDefinition) -> Bool {
+  model_status(case, ability) is :not_yet and not unconfirmed_rows(case, ability).is_empty()
+}
+
 fn is_settled(case: Case, ability: AbilityDefinition) -> Bool {
   verdict = model_verdict(case, ability) else return model_status(case, ability) is :inferred
   if standing_rows(case, ability).any(one => one.outcome != verdict.outcome) { return false }
+  if is_one_bad_day(case, ability) { return false }
 
   verdict.outcome is :shown
     or case.definition.abilities
@@ -162,7 +176,8 @@ fn model_contradictions(case: Case, ability: AbilityDefinition) -> List<Text> {
   (showings, misses) = (agreed(rows, :shown), agreed(rows, :not_yet))
   disputed = rows.filter(one => not showings.has(one) and not misses.has(one))
   var flagged = Set.of(disputed.map(one => "disputed at {one.occasion().name}")).keys()
-  if showings.any(showing => misses.any(miss => miss.age <= showing.age)) {
+  if showings.any(showing => misses.any(miss => miss.age <= showing.age))
+      or is_one_bad_day(case, ability) {
     flagged.push("slipped")
   }
 
@@ -261,8 +276,14 @@ test "contradictions match the model, and name the evidence that they're about" 
             flagged.push("disputed at {piece.occasion.name}")
           }
           :slipped(slip) => {
-            expect agreed(rows, :shown).any(one => one.occasion() == slip.shown)
-            expect agreed(rows, :not_yet).any(one => one.occasion() == slip.not_yet)
+            open = if is_one_bad_day(case, ability) {
+              rows + unconfirmed_rows(case, ability)
+            } else {
+              rows
+            }
+
+            expect agreed(open, :shown).any(one => one.occasion() == slip.shown)
+            expect agreed(open, :not_yet).any(one => one.occasion() == slip.not_yet)
             expect slip.shown.date <= slip.not_yet.date
             flagged.push("slipped")
           }
@@ -308,14 +329,14 @@ test "the generated progressions reach every status, settled or not, and every c
         reached.extend(model_contradictions(case, ability).map(words => "{words.cut(' ').0}"))
         is_unanimous = standing_rows(case, ability).all(one => one.outcome is :not_yet)
         if status is :not_yet and is_unanimous and not is_settled(case, ability) {
-          reached.add("overtaken")
+          reached.add(if is_one_bad_day(case, ability) { "bad day" } else { "overtaken" })
         }
       }
     }
   }
 
   expect reached.keys().sorted().join(", ")
-    == "disputed, harder, not observed, not yet, out of date, overtaken, "
+    == "bad day, disputed, harder, not observed, not yet, out of date, overtaken, "
       + "settled inferred, settled not yet, settled shown, shown, slipped, undecided"
 }
 

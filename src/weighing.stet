@@ -1,8 +1,7 @@
 // What the evidence about one ability says, taken alone.
 //
 // Recent occasions are read from the newest back, and the first outcome to have enough of them, in
-// enough settings, decides. So early failures don't hold back someone who has since learned, and
-// one bad day doesn't undo an ability.
+// enough settings, decides. So early failures don't hold back someone who has since learned.
 
 part proofs/weighing
 
@@ -94,16 +93,19 @@ pub spec fn was_shown_from(day: time.Date, pieces: [Piece], window: Window) -> B
 // Whether it was recently shown, and from that day on has been not yet on at most one day.
 pub spec fn was_shown_but_for_one_day(pieces: [Piece], window: Window) -> Bool {
   opaque
+  has_showing_but_for_one_day(pieces.filter(piece => window.has(piece.occasion.date)))
+}
+
+spec fn has_showing_but_for_one_day(pieces: [Piece]) -> Bool {
+  opaque
   any showing in pieces {
-    window.has(showing.occasion.date)
-      and showing.outcome() == Outcome.shown
-      and any day: time.Date {
-        every piece in pieces {
-          if window.has(piece.occasion.date) and piece.outcome() == Outcome.not_yet {
-            piece.occasion.date < showing.occasion.date or piece.occasion.date == day
-          }
+    showing.outcome() == Outcome.shown and not any first in pieces {
+      first.outcome() == Outcome.not_yet
+        and showing.occasion.date <= first.occasion.date
+        and any second in pieces {
+          second.outcome() == Outcome.not_yet and first.occasion.date < second.occasion.date
         }
-      }
+    }
   }
 }
 
@@ -150,13 +152,17 @@ pub fn weigh(pieces: [Piece], need: Need, window: Window) -> Weighing {
     result.has_showing_from(day) == was_shown_from(day, pieces, window)
   }
 
+  claim result.is_shown_but_for_one_day() == was_shown_but_for_one_day(pieces, window)
+
   shown_since = enough_since(pieces, :shown, need, window)
   not_yet_since = enough_since(pieces, :not_yet, need, window)
+  recent = pieces
+    .filter(piece => window.has(piece.occasion.date))
+    .sorted_by(piece => (piece.occasion.date, piece.occasion.name[..]))
+  proof showings_ignore_order(pieces.filter(piece => window.has(piece.occasion.date)), recent)
   Weighing {
     decision: later_decision(shown_since, not_yet_since),
-    recent: pieces
-      .filter(piece => window.has(piece.occasion.date))
-      .sorted_by(piece => (piece.occasion.date, piece.occasion.name[..])),
+    recent,
     has_older: pieces.any(piece => {
       time.days_between(piece.occasion.date, window.today) > window.recent_days
     }),
@@ -241,6 +247,22 @@ pub fn Weighing.is_unanimous(self) -> Bool {
     })
 
   @decision is some(decided) and @standing().all(piece => piece.outcome() == decided.outcome)
+}
+
+// The recent pieces from the day of the last showing on, if it was shown.
+pub fn Weighing.since_last_showing(self) -> List<Piece>? {
+  showings = @recent.filter(piece => piece.outcome() == Outcome.shown)
+  last = try showings.max_by(piece => piece.occasion.date)
+  @recent.filter(piece => piece.occasion.date >= last.occasion.date)
+}
+
+// Whether it was shown, and no later day has confirmed any not yet since.
+pub fn Weighing.is_shown_but_for_one_day(self) -> Bool {
+  claim result == has_showing_but_for_one_day(@recent)
+
+  since = @since_last_showing() else return false
+  misses = since.filter(piece => piece.outcome() == Outcome.not_yet)
+  misses.all(miss => miss.occasion.date == misses[0].occasion.date)
 }
 
 // Whether any teacher has recently recorded "not yet".

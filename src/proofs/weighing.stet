@@ -98,3 +98,10 @@ proof fn met_from_last_needed(pieces: [Piece], newest_first: [Piece], last: Size
     unmet_within_prefix(newest_first, last, day, need)
   }
 }
+
+proof fn showings_ignore_order(one: [Piece], other: [Piece]) {
+  require is_permutation(other, one)
+  claim has_showing_but_for_one_day(one) == has_showing_but_for_one_day(other)
+
+  prove every piece: Piece { one.has(piece) == other.has(piece) }
+}
