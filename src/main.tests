@@ -125,6 +125,26 @@ test "one not yet after a showing is flagged, even where one occasion decides" w
   })
 }
 
+test "a class that's inferred from an ability in doubt isn't settled" with scenarios {
+  observations = """
+    learner,ability,outcome,occasion,teacher
+    Wiremu,greets,not yet,October class,Mere
+    Wiremu,greets,not yet,November class,Mere
+    Wiremu,follows elders,shown,Matariki 2026,Mere
+    Wiremu,follows elders,shown,October class,Mere
+    Wiremu,follows elders,shown,November class,Mere
+    Wiremu,follows elders,not yet,Whānau dinner,Mere
+    Wiremu,follows elders,not yet,December hui,Mere
+    """
+  with_example(() => {
+    write_file("office/observations.csv", observations)
+    expect run_command("office --on 2026-11-10 --learner Wiremu").stdout
+      .contains("class: Kōrero Mai, partly inferred\n")
+    expect run_command("office --on 2027-01-07 --learner Wiremu").stdout
+      .contains("class: Kōrero Mai, partly inferred, not settled\n")
+  })
+}
+
 test "JSON has a line for each learner, and marks what's inferred" with scenarios {
   with_example(() => {
     lines = run_command("office --on 2027-01-07 --json").stdout.lines().map(line => "{line}")
