@@ -131,9 +131,14 @@ pub fn find_all(strand: [Ability], history: History, window: Window) -> List<Fin
     }
   }
 
-  // Of the other statuses, only an inferred one is settled.
-  claim every finding in result {
-    finding.status is :shown | :not_yet or finding.is_settled == (finding.status is :inferred)
+  // Of the other statuses, only an inferred one is settled, and exactly when a harder ability is
+  // both shown and settled. So an inference is never surer than what it comes from.
+  claim every at, ability in strand {
+    result[at].status is :shown | :not_yet
+      or result[at].is_settled
+        == (result[at].status is :inferred and any above in ability.harder {
+          above < result.size and result[above].status is :shown and result[above].is_settled
+        })
   }
 
   weighings = strand.map(ability => weigh(pieces_of(history, ability), ability.need, window))

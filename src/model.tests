@@ -434,6 +434,25 @@ test "one bad day after a good run is flagged and looked into, and rules nothing
   }
 }
 
+test "whatever is settled stands, however badly whatever is unsettled turns out" (draw: Draw) {
+  for case in draw.cases() {
+    before = case.placed()
+    open = case.definition.abilities.filter(one => not finding_for(before, one).is_settled)
+    after = Case { ..case, seen: case.seen + open.flat_map(one => bad_day(case, one)) }.placed()
+
+    for ability in case.definition.abilities {
+      finding = finding_for(before, ability)
+      expect not finding.is_settled or finding_for(after, ability).status == finding.status
+    }
+
+    expect not before.class.is_settled or after.class.name == before.class.name
+    for skill in Skill.all {
+      profile = before.skills.at(skill)
+      expect not profile.is_settled or after.skills.at(skill).level == profile.level
+    }
+  }
+}
+
 test "following the suggestions settles every placement" (draw: Draw, can_do: [Bool; 8]) {
   for start in draw.cases() {
     var case = copy start, result = case.placed(), observed = Set<Text>()
