@@ -39,7 +39,8 @@
 - A teacher who records both outcomes for one occasion disputes it. To correct a row, change it.
 - Inference reaches through a chain of prerequisites, even past one that may not be inferred.
 - A level at which a skill has no abilities is passed over, and never awarded in that skill.
-- An ability is settled if it's inferred, or if it's decided and every occasion since its deciding
+- An inferred ability is settled only if a harder one is both shown and settled.
+- Any other ability is settled if it's decided and every occasion since its deciding
   evidence began agrees. A not yet must also be newer than the evidence for any harder ability:
   each occasion that decides it is on a later day than every recent showing of one that builds on it.
   And if the ability itself was recently shown, it must have been not yet on two days from then on.

@@ -92,6 +92,7 @@ Of every placement that the library returns:
 - An ability that counts without enough evidence of its own is marked as inferred, and names a harder
   one that's shown. That only happens where it's permitted, and never against a recent not yet. A
   level or a class is marked exactly when it needs an inferred ability.
+- An inferred ability is settled exactly when a harder one is both shown and settled.
 - A level is reached exactly when every ability up to it is shown or inferred, and ruled out exactly
   when one of those is a settled not yet. The class is the last one whose needs are met.
 - A level or a class is settled exactly when the abilities that it needs are, and all later ones are
@@ -116,6 +117,8 @@ all vary (src/generated.tests):
   what order.
 - Each suggestion asks for just enough showings, and following the suggestions settles every
   placement. That's as of one day, since evidence that grows too old can unsettle it again.
+- One bad day after a good run is flagged and suggested, and rules out no level. A bad day for every
+  ability that's unsettled changes no status, level or class that was settled.
 - The order of the rows, and more teachers who agree, change no status, class or suggestion.
 - The roster and the profile mark all that's inferred, and each level or class that isn't settled.
 - Prerequisites that cross skills, go up a level or go in a circle are refused.

@@ -72,6 +72,14 @@ pub spec fn is_shown_above(name: Text, ability: Ability, found: [Finding]) -> Bo
   }
 }
 
+// Whether an ability that builds on this one is both shown and settled.
+spec fn is_settled_above(ability: Ability, found: [Finding]) -> Bool {
+  opaque
+  any at in ability.harder {
+    at < found.size and found[at].status is :shown and found[at].is_settled
+  }
+}
+
 // Returns a finding for each of a skill's abilities, in the same order.
 pub fn find_all(strand: [Ability], history: History, window: Window) -> List<Finding> {
   claim result.size == strand.size
@@ -136,13 +144,18 @@ pub fn find_all(strand: [Ability], history: History, window: Window) -> List<Fin
   claim every at, ability in strand {
     result[at].status is :shown | :not_yet
       or result[at].is_settled
-        == (result[at].status is :inferred and any above in ability.harder {
-          above < result.size and result[above].status is :shown and result[above].is_settled
-        })
+        == (result[at].status is :inferred and is_settled_above(ability, result))
   }
 
   weighings = strand.map(ability => weigh(pieces_of(history, ability), ability.need, window))
-  List.filled_by(strand.size, at => find(strand[at], weighings[at], strand, weighings))
+  found = List.filled_by(strand.size, at => find(strand[at], weighings[at], strand, weighings))
+  prove every at, ability in strand {
+    if found[at].status is :inferred { found[at].is_settled == is_settled_above(ability, found) }
+  } by {
+    sources_agree(ability, found, weighings)
+  }
+
+  found
 }
 
 fn find(ability: Ability, weighing: Weighing, strand: [Ability], weighings: [Weighing]) -> Finding {
@@ -153,8 +166,11 @@ fn find(ability: Ability, weighing: Weighing, strand: [Ability], weighings: [Wei
     level: ability.level,
     status,
     inferred_from: if status is :inferred { source?.ability } else { none },
-    is_settled: status is :inferred
-      or weighing.is_unanimous() and not needs_another_look(ability, weighing, weighings),
+    is_settled: if status is :inferred {
+      has_settled_source(ability, weighings)
+    } else {
+      weighing.is_unanimous() and not needs_another_look(ability, weighing, weighings)
+    },
     contradictions: contradictions.flag(weighing, source?.ability),
     evidence: weighing.recent,
   }
@@ -170,6 +186,33 @@ fn status_of(ability: Ability, weighing: Weighing, source: Source?) -> Status {
     none if weighing.has_older => :out_of_date
     none => :unobserved
   }
+}
+
+fn has_settled_source(ability: Ability, weighings: [Weighing]) -> Bool {
+  claim result == is_unanimous_above(ability, weighings)
+
+  ability.harder.any(
+    at => weighings[at].decision?.outcome == Outcome.shown and weighings[at].is_unanimous()
+  )
+}
+
+spec fn is_unanimous_above(ability: Ability, weighings: [Weighing]) -> Bool {
+  opaque
+  any at in ability.harder {
+    at < weighings.size
+      and weighings[at].decision?.outcome == Outcome.shown
+      and weighings[at].is_unanimous()
+  }
+}
+
+proof fn sources_agree(ability: Ability, found: [Finding], weighings: [Weighing]) {
+  require found.size == weighings.size
+  require every at, weighed in weighings {
+    (found[at].status is :shown and found[at].is_settled)
+      == (weighed.decision?.outcome == Outcome.shown and weighed.is_unanimous())
+  }
+
+  claim is_settled_above(ability, found) == is_unanimous_above(ability, weighings)
 }
 
 // A "not yet" needs another look if it may be one bad day, or if a harder ability has been shown

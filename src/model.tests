@@ -149,7 +149,11 @@ fn is_one_bad_day(case: Case, ability: AbilityDefinition) -> Bool {
 }
 
 fn is_settled(case: Case, ability: AbilityDefinition) -> Bool {
-  verdict = model_verdict(case, ability) else return model_status(case, ability) is :inferred
+  if model_status(case, ability) is :inferred {
+    return shown_dependents(case, ability).any(name => is_settled(case, ability_named(case, name)))
+  }
+
+  verdict = model_verdict(case, ability) else return false
   if standing_rows(case, ability).any(one => one.outcome != verdict.outcome) { return false }
   if is_one_bad_day(case, ability) { return false }
 
@@ -336,7 +340,7 @@ test "the generated progressions reach every status, settled or not, and every c
   }
 
   expect reached.keys().sorted().join(", ")
-    == "bad day, disputed, harder, not observed, not yet, out of date, overtaken, "
+    == "bad day, disputed, harder, inferred, not observed, not yet, out of date, overtaken, "
       + "settled inferred, settled not yet, settled shown, shown, slipped, undecided"
 }
 
