@@ -61,6 +61,13 @@ test "not showing an ability after showing it is flagged, but learning isn't" {
     .is_empty()
 }
 
+test "a bad day stays flagged after a showing that's too little to decide the ability again" {
+  bad_day = [not_yet("chat", "class", 30), not_yet("chat", "marae", 30)]
+  chat = speaking([shown("chat", "home", 50)] + bad_day + [shown("chat", "home", 7)])[1]
+  slip = Slip { shown: occasion_at("home", 50), not_yet: occasion_at("marae", 30) }
+  expect chat.status == :not_yet and chat.contradictions == [:slipped(slip)]
+}
+
 test "a doubted prerequisite of a shown ability is flagged, and is settled by looking again" {
   flagged: List<Contradiction> = [:harder_shown(Harder { ability: "orate" })]
   before = speaking(orates + [not_yet("greet", "class", 31), not_yet("greet", "class", 30)])[0]
