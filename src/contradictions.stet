@@ -35,8 +35,17 @@ pub fn flag(weighing: Weighing, harder_shown: Text?) -> List<Contradiction> {
 
 // One bad day can decide an ability, but only a later day outweighs the showing before it.
 fn unconfirmed_slip(weighing: Weighing) -> Slip? {
-  if not weighing.is_shown_but_for_one_day() { return none }
-  find_slip(try weighing.since_last_showing())
+  if weighing.decision?.outcome != Outcome.not_yet { return none }
+
+  misses = occasions_with(:not_yet, weighing.recent)
+  not_yet = try misses.last()
+  shown = try occasions_with(:shown, weighing.recent).last_where(one => one.date <= not_yet.date)
+  is_confirmed = misses.any(earlier => shown.date <= earlier.date < not_yet.date)
+  if is_confirmed { none } else { Slip { shown, not_yet } }
+}
+
+fn occasions_with(outcome: Outcome, pieces: [Piece]) -> List<Occasion> {
+  pieces.filter(piece => piece.outcome() == outcome).map(piece => piece.occasion)
 }
 
 fn find_slip(oldest_first: [Piece]) -> Slip? {

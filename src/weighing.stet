@@ -249,19 +249,15 @@ pub fn Weighing.is_unanimous(self) -> Bool {
   @decision is some(decided) and @standing().all(piece => piece.outcome() == decided.outcome)
 }
 
-// The recent pieces from the day of the last showing on, if it was shown.
-pub fn Weighing.since_last_showing(self) -> List<Piece>? {
-  showings = @recent.filter(piece => piece.outcome() == Outcome.shown)
-  last = try showings.max_by(piece => piece.occasion.date)
-  @recent.filter(piece => piece.occasion.date >= last.occasion.date)
-}
-
 // Whether it was shown, and no later day has confirmed any not yet since.
 pub fn Weighing.is_shown_but_for_one_day(self) -> Bool {
   claim result == has_showing_but_for_one_day(@recent)
 
-  since = @since_last_showing() else return false
-  misses = since.filter(piece => piece.outcome() == Outcome.not_yet)
+  showings = @recent.filter(piece => piece.outcome() == Outcome.shown)
+  last = showings.max_by(piece => piece.occasion.date) else return false
+  misses = @recent.filter(
+    piece => piece.outcome() == Outcome.not_yet and piece.occasion.date >= last.occasion.date
+  )
   misses.all(miss => miss.occasion.date == misses[0].occasion.date)
 }
 
