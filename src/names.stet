@@ -92,3 +92,10 @@ test "a name can't be blank or listed twice" {
   expect Index.of(:setting, [" "]) fails NameProblem.blank(:setting)
   expect Index.of(:setting, ["marae", "Marae"]) fails NameProblem.repeated(:setting, "Marae")
 }
+
+test "a character that can't be seen doesn't make another name" {
+  hidden = each("\u{200b}", "\u{200e}", "\u{ad}", "\u{2060}", "\u{feff}")
+  pasted = each("Māori hui{hidden}", "{hidden} Māori {hidden} hui", "Ma{hidden}\u{304}ori hui")
+  expect Index.of(:occasion, ["Māori hui", pasted]) fails NameProblem.repeated(:occasion, _)
+  expect Index.of(:occasion, [hidden]) fails NameProblem.blank(:occasion)
+}
