@@ -26,8 +26,8 @@
 6. If my placement is uncertain, my teachers are told what to observe, and observing it settles it.
 
 ## Other rules
-- Names match whatever their case or spacing, but macrons count: Hemi isn't Hēmi. A teacher's name
-  is printed as it was first spelled.
+- Names match whatever their case, spacing or invisible characters, but macrons count: Hemi isn't
+  Hēmi. A teacher's name is printed as it was first spelled.
 - A name that isn't listed, a name listed twice, or a blank outcome or teacher is refused, and then
   nobody is placed. Extra CSV columns are ignored, but an unknown field in the progression is refused.
 - A progression is refused if prerequisites go in a circle or up a level, an ability needs more

@@ -2,9 +2,13 @@
 
 import unicode
 
-// Two spellings of a name have the same key if they differ only in case, in spacing, or in whether
-// a macron was typed as its own character. Macrons count, since keke and kēkē are different words.
-pub fn key(name: Str) -> Text { unicode.name_key(unicode.words(name).join(" ")) }
+// Two spellings of a name have the same key if they differ only in case, in spacing, in characters
+// that can't be seen, or in whether a macron was typed as its own character. Macrons count, since
+// keke and kēkē are different words.
+pub fn key(name: Str) -> Text {
+  visible = unicode.split_where(name, unicode.is_default_ignorable).join("")
+  unicode.name_key(unicode.words(visible).join(" "))
+}
 
 pub table Kind | noun: Str {
   setting      | "setting"
