@@ -10,6 +10,8 @@ test "each kind of contradiction is put in words" {
 
 test "a skill that the progression leaves out isn't reported as a lack of ability" {
   expect profile(placed([])).contains("reading: the progression has no abilities in this skill\n")
+  expect roster([placed([])]).lines()[1].words().list()
+    == ["Hēmi", "-?", "-?", "n/a", "-?", "beginners?"]
 }
 
 test "a name can't send control characters to the terminal" {
