@@ -55,3 +55,17 @@ fn expect_marks(heading: Str, cell: Str, is_inferred: Bool, is_settled: Bool) {
   expect heading.contains("partly inferred") == is_inferred and cell.contains("*") == is_inferred
   expect heading.contains("not settled") != is_settled and cell.contains("?") != is_settled
 }
+
+test "the roster only settles on no level if a teacher recorded a not yet in that skill" (
+  draw: Draw,
+) {
+  for case in draw.cases() {
+    cells = roster([case.placed()]).lines()[1].split_text("  ").filter(cell => not cell.is_blank())
+    for at, skill in Skill.all {
+      abilities = case.definition.abilities.filter(one => one.skill == skill).map(one => one.name)
+      has_miss = case.seen.any(one => one.outcome is :not_yet and abilities.has(one.ability))
+      expect cells[at + 1].trim() != "-" or has_miss
+      expect (cells[at + 1].trim() == "n/a") == abilities.is_empty()
+    }
+  }
+}
