@@ -38,7 +38,8 @@
 - If both outcomes have enough evidence from the same day onward, the ability is undecided.
 - A teacher who records both outcomes for one occasion disputes it. To correct a row, change it.
 - Inference reaches through a chain of prerequisites, even past one that may not be inferred.
-- A level at which a skill has no abilities is passed over, and never awarded in that skill.
+- A level at which a skill has no abilities is passed over, and never awarded in that skill. A skill
+  with no abilities at all is "n/a" in the roster.
 - An inferred ability is settled only if a harder one is both shown and settled.
 - Any other ability is settled if it's decided and every occasion since its deciding
   evidence began agrees. A not yet must also be newer than the evidence for any harder ability:

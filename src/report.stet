@@ -25,6 +25,7 @@ pub fn roster(placements: [Placement]) -> Text {
 }
 
 fn level_cell(profile: SkillProfile) -> Text {
+  if profile.abilities.is_empty() { return "n/a" }
   marked(profile.level?.name else "-", profile.rests_on_inference, profile.is_settled)
 }
 
