@@ -6,7 +6,7 @@ reading and writing, a suggested class, any contradictions, and what to observe 
 
 ## The command
 
-    stet build
+    stet build src/placement/main.stet -o tmp/main
     tmp/main example --on 2027-01-07                  # everyone's levels and class
     tmp/main example --on 2027-01-07 --learner Hēmi   # one profile, and what to observe next
     tmp/main example --on 2027-01-07 --json           # each full placement, as a line of JSON
@@ -51,9 +51,10 @@ To start your own folder, copy example/. Its progression is made up, and isn't a
 
 ## The library
 
-Everything in src/ but main.stet is the library, which uses no files and no clock. Build a
-`Progression` (progression.stet), fill its `Records` (records.stet, or sheets.stet for CSV), and call
-`place` (placement.stet). src/placement.tests runs this, and has its imports:
+The library uses no files and no clock. Add it to your project with `stet add DIR office/placement`,
+and import what you need from `office/placement`. Build a `Progression`, fill its `Records`, and call
+`place`. `office/placement/sheets` reads the CSV files, and `office/placement/report` words the result.
+placement.tests runs this:
 
     today = time.Date { year: 2027, month: 1, day: 7 }
     var office = Records(Progression.from_json(progression_json))
@@ -101,8 +102,8 @@ Of every placement that the library returns:
 ## Where the proofs stop
 
 - They begin at a `Definition` and at calls of `Records`, and end at a `Placement`. They don't cover
-  reading or printing, or show that a call never panics. What they say of the records doesn't cover
-  a `Learner` that you build by hand.
+  reading or printing, or show that a call never panics. A `Learner` can only come from
+  `Records`, but it's up to you to place them on the progression that those records were made with.
 - "Harder" is each ability's list of those that build on it, and a class's needs are the levels that
   were looked up for it. Working out those two from the definition is only tested.
 - Two names are the same if they have the same key. Which spellings share a key is only tested.

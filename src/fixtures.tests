@@ -3,7 +3,7 @@
 import time
 import ./definition { AbilityDefinition, ClassDefinition, Definition, LevelDefinition, Need }
 import ./evidence { Occasion, Outcome }
-import ./placement { Placement, place }
+import ./placing { Placement, place }
 import ./progression { Progression }
 import ./records { Observation, Records }
 import ./skills { BySkill }

@@ -4,7 +4,7 @@ import random { Rng }
 import ./definition { AbilityDefinition, ClassDefinition, Definition, LevelDefinition, Need }
 import ./evidence { Outcome }
 import ./fixtures { Seen, sample_definition }
-import ./placement { Placement }
+import ./placing { Placement }
 import ./skills { Skill, by_skill }
 
 pub data Case { definition: Definition, seen: List<Seen> }

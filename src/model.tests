@@ -7,7 +7,7 @@ import ./evidence { Outcome }
 import ./findings { Finding, Status }
 import ./fixtures { Seen }
 import ./generated { Case, Draw }
-import ./placement { Placement }
+import ./placing { Placement }
 import ./progression { Progression, ProgressionProblem }
 import ./skills { Skill }
 import ./suggestions { Reason }

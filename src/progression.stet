@@ -3,7 +3,7 @@
 import graph
 import json
 import ./definition { AbilityDefinition, ClassDefinition, Definition, Need, Positive }
-import ./names { Index, key }
+import ./names { Index, NameProblem, key }
 import ./skills { BySkill, Skill, by_skill }
 
 // A level's position in the progression. The lowest is 0.
@@ -69,7 +69,8 @@ pub ProgressionProblem is Shown {
 }
 
 // Unknown fields are refused, so that a misspelled rule isn't silently ignored.
-pub fn Progression.from_json(source: [u8]) -> Progression {
+pub fn Progression.from_json(source: [u8]) -> Progression
+    fails NameProblem | ProgressionProblem | json.Error {
   Progression(json.decode_strict<Definition>(source))
 }
 
@@ -90,7 +91,8 @@ spec fn is_as_written(
     }
 }
 
-pub fn Progression.new(definition: Definition) -> Progression {
+pub fn Progression.new(definition: Definition) -> Progression
+    fails NameProblem | ProgressionProblem {
   // Each ability has the skill, the level, the permission and the need that the teachers wrote.
   claim if succeeds {
     result.recent_days == definition.recent_days
@@ -134,11 +136,11 @@ pub fn Progression.new(definition: Definition) -> Progression {
 }
 
 // Returns the setting's name as the progression spells it.
-pub fn Progression.setting(self, name: Str) -> Str { @settings[@setting_index.position(name)] }
+internal fn Progression.setting(self, name: Str) -> Str { @settings[@setting_index.position(name)] }
 
-pub spec fn Progression.ability_keys(self) -> [Text] { @ability_index.keys() }
+internal spec fn Progression.ability_keys(self) -> [Text] { @ability_index.keys() }
 
-pub fn Progression.ability(self, name: Str) -> read Ability {
+internal fn Progression.ability(self, name: Str) -> read Ability {
   claim succeeds == @ability_keys().has(key(name))
   claim if succeeds { key(result.name) == key(name) }
 

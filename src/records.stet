@@ -19,16 +19,17 @@ pub data Observation {
 // A learner's evidence in one skill, by ability. An ability that nobody has observed isn't in it.
 pub type History = Map<Text, Evidence>
 
-pub data Learner { name: Text, histories: BySkill<History> }
+// The library's users can only get one from `Records`, so its claims cover every learner.
+pub type Learner { pub readonly name: Text, internal readonly histories: BySkill<History> }
 
 // An outcome that a learner's record may hold.
 pub data Mark { skill: Skill, ability: Text, outcome: Outcome, occasion: Text }
 
-pub spec fn Learner.piece_for(self, mark: Mark) -> Piece? {
+spec fn Learner.piece_for(self, mark: Mark) -> Piece? {
   (try @histories.at(mark.skill).get(mark.ability)).pieces.get(mark.occasion)
 }
 
-pub spec fn Learner.has(self, mark: Mark) -> Bool {
+internal spec fn Learner.has(self, mark: Mark) -> Bool {
   @piece_for(mark) is some(piece) and piece.has_record_of(mark.outcome)
 }
 
@@ -44,7 +45,7 @@ pub type Records {
   // Teachers aren't listed beforehand, so this has each one's first spelling, by its key.
   teachers: Map<Text, Text> = Map(),
   // Every observation that has been accepted. Only proofs see it, so it takes no memory.
-  pub readonly accepted: ProofOnly<List<Entry>> = proof_only([]),
+  internal readonly accepted: ProofOnly<List<Entry>> = proof_only([]),
 }
   // The indexes list each learner's and each occasion's name at its position.
   claim @learner_index.keys().size == @learners.size
@@ -75,7 +76,7 @@ pub fn Records.new(take progression: Progression) -> Records {
   Records { progression, learner_index: Index(:learner), occasion_index: Index(:occasion) }
 }
 
-pub fn Records.add_learner(edit self, name: Str) {
+pub fn Records.add_learner(edit self, name: Str) fails NameProblem {
   claim @learners.size == (old @learners).size + if succeeds { 1 } else { 0 }
   claim every at, before in old @learners { identical(@learners[at], before) }
 
@@ -83,7 +84,7 @@ pub fn Records.add_learner(edit self, name: Str) {
   @learners.push(Learner { name, histories: by_skill(_ => Map<Text, Evidence>()) })
 }
 
-pub fn Records.add_occasion(edit self, occasion: Occasion) {
+pub fn Records.add_occasion(edit self, occasion: Occasion) fails NameProblem {
   claim identical(@learners, old @learners)
   claim if succeeds {
     @occasions.last() is some(listed)
@@ -96,14 +97,14 @@ pub fn Records.add_occasion(edit self, occasion: Occasion) {
   @occasions.push(Occasion { ..occasion, setting })
 }
 
-pub fn Records.learner(self, name: Str) -> read Learner {
+pub fn Records.learner(self, name: Str) -> read Learner fails NameProblem {
   claim succeeds == any learner in @learners { key(learner.name) == key(name) }
   claim if succeeds { key(result.name) == key(name) }
 
   @learners[@learner_index.position(name)]
 }
 
-pub fn Records.observe(edit self, observation: Observation) {
+pub fn Records.observe(edit self, observation: Observation) fails NameProblem {
   // It's accepted exactly when its names are listed, and it has a teacher.
   claim succeeds
     == ((old @learner_index).keys().has(key(observation.learner))

@@ -4,6 +4,7 @@ import datetime
 import json
 import os
 import subprocess
+import tempfile
 import time
 
 LEARNERS, LEVELS, PER_LEVEL = 1000, 5, 10
@@ -32,6 +33,8 @@ def observations():
                     yield f"learner{learner},{skill} {step},{outcome},day {day},{teacher}"
 
 
+work = tempfile.TemporaryDirectory()
+os.chdir(work.name)
 os.mkdir("office")
 with open("office/progression.json", "w") as file:
     json.dump({

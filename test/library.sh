@@ -2,7 +2,7 @@
 # Adds the library to another project, as a user would, and places a learner from there.
 set -eu
 
-library=$(cd "$(dirname "$0")/.." && pwd)
+library=$PWD
 work=$(mktemp -d)
 trap 'rm -rf "$work"' EXIT
 

@@ -1,6 +1,11 @@
 #!/bin/sh
-# Tests the output and exit codes of the built program, $PROGRAM. It runs in an empty folder.
+# Tests the output and exit codes of the built program, $PROGRAM.
 set -eu
+
+example=$PWD/example
+work=$(mktemp -d)
+trap 'rm -rf "$work"' EXIT
+cd "$work"
 
 # Runs a command, saves what it prints in the files out and err, and checks its exit code.
 expect_exit() {
@@ -18,7 +23,7 @@ expect_text() {
   grep -qF -- "$2" "$1" || { echo "expected '$2' in $1, but got: $(cat "$1")"; exit 1; }
 }
 
-cp -R "$(dirname "$0")/../example" office
+cp -R "$example" office
 expect_exit 0 "$PROGRAM" office --on 2027-01-07
 expect_text out 'Kōrero Mai*?'
 

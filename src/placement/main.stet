@@ -3,15 +3,12 @@
 import cli
 import io
 import json
+import placement { NameProblem, Progression, Records, place }
 import system
 import time
 import zone
-import ./names { NameProblem }
-import ./placement { place }
-import ./progression { Progression }
-import ./records { Records }
-import ./report
-import ./sheets
+import placement/report
+import placement/sheets
 
 // Places language learners from what their teachers have observed. FOLDER holds progression.json,
 // learners.csv, occasions.csv and observations.csv.

@@ -1,4 +1,4 @@
-import ./fixtures { records_of, shown }
+import ./src/fixtures { records_of, shown, today }
 
 const header = "learner,ability,outcome,occasion,teacher\n"
 
@@ -14,7 +14,8 @@ test "a spreadsheet's capitals, spaces, extra columns and cleared rows are accep
   add_occasions(edit office, "Date, Occasion ,Setting\n2027-01-02,\"Hui, day 1\",Marae\n")
   add_observations(edit office, header + "aroha,Greet,Not Yet,\"hui, day 1\",Mere\n")
 
-  [piece] = office.learner("Aroha").histories.speaking["greet"].pieces.values() else panic("one")
+  placed = placement.place(office.progression, office.learner("Aroha"), today)
+  [piece] = placed.skills.speaking.abilities[0].evidence else panic("one")
   expect piece.outcome() == Outcome.not_yet and piece.occasion.setting == "marae"
 }
 

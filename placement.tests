@@ -1,7 +1,4 @@
-import ./evidence { Occasion }
-import ./records { Observation, Records }
-
-const progression_json: [u8] = embed "../example/progression.json"
+const progression_json: [u8] = embed "example/progression.json"
 
 test "the README's use of the library" {
   today = time.Date { year: 2027, month: 1, day: 7 }

@@ -1,10 +1,11 @@
 // Adds learners, occasions and observations to the records from CSV, as a spreadsheet saves it.
 
+pub module
+
 import csv
 import time
-import ./evidence { Occasion, Outcome }
-import ./names
-import ./records { Observation, Records }
+import ./placement { Observation, Occasion, Outcome, Records }
+import ./src/names
 
 pub data RowProblem { line: Int, message: Text }
 
@@ -32,17 +33,20 @@ UnknownOutcome is Shown {
 }
 
 // Each of these stops at the first row that it refuses, and keeps the rows above it.
-pub fn add_learners(edit office: Records, text: Str) {
+pub fn add_learners(edit office: Records, text: Str)
+    fails RowProblem | csv.ParseError | csv.RecordError {
   each_row(text, (row: LearnerRow) => office.add_learner(row.learner))
 }
 
-pub fn add_occasions(edit office: Records, text: Str) {
+pub fn add_occasions(edit office: Records, text: Str)
+    fails RowProblem | csv.ParseError | csv.RecordError {
   each_row(text, (row: OccasionRow) => {
     office.add_occasion(Occasion { name: row.occasion, date: row.date, setting: row.setting })
   })
 }
 
-pub fn add_observations(edit office: Records, text: Str) {
+pub fn add_observations(edit office: Records, text: Str)
+    fails RowProblem | csv.ParseError | csv.RecordError {
   each_row(text, (row: ObservationRow) => {
     ObservationRow { learner, ability, outcome, occasion, teacher } = row
     office.observe(Observation {

@@ -1,5 +1,5 @@
-import ./fixtures { decided, not_yet, placed, shown }
-import ./generated { Draw }
+import ./src/fixtures { decided, not_yet, placed, shown }
+import ./src/generated { Draw }
 
 test "each kind of contradiction is put in words" {
   seen = decided("chat", :shown) + [shown("greet", "home", 2), not_yet("greet", "class", 1)]

@@ -2,7 +2,7 @@
 
 import server/scenarios { CommandResult, run_command, start_command, write_file }
 
-const example = embed "../example/"
+const example = embed "../../example/"
 
 fn with_example(scene: fn()) {
   scenarios.run(main, autostart: false, () => {

@@ -1,15 +1,12 @@
 // Placements as text for teachers to read.
 
+pub module
+
 import printf
 import unicode
-import ./classes { ClassSuggestion }
-import ./contradictions { Contradiction }
-import ./evidence { Outcome }
-import ./findings { Finding }
-import ./levels { SkillProfile }
-import ./placement { Placement }
-import ./skills { Skill }
-import ./suggestions { Suggestion }
+import ./placement {
+  ClassSuggestion, Contradiction, Finding, Outcome, Placement, Skill, SkillProfile, Suggestion,
+}
 
 // A table with a line for each learner.
 pub fn roster(placements: [Placement]) -> Text {

@@ -1,4 +1,4 @@
-// The library's entry point, which places a learner on the progression.
+// Puts a learner's levels, class and suggestions together, with the rules that span them.
 
 import json { Json }
 import time
