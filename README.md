@@ -81,6 +81,8 @@ Of the records:
 - A learner's record has no outcome that wasn't observed of that learner and that ability.
 - An ability's evidence has each listed occasion once, however many teachers recorded it.
 - Each ability has the skill, the level, the need and the permission to infer that it was defined with.
+- The classes are in the teachers' order, and each needs exactly the levels that they wrote for it.
+- An occasion is listed with its date, and with its setting as the progression spells it.
 
 Of every placement that the library returns:
 - An ability is only reported as not yet if a teacher recorded that, of that learner and that ability.
@@ -104,8 +106,8 @@ Of every placement that the library returns:
 - They begin at a `Definition` and at calls of `Records`, and end at a `Placement`. They don't cover
   reading or printing, or show that a call never panics. A `Learner` can only come from
   `Records`, but it's up to you to place them on the progression that those records were made with.
-- "Harder" is each ability's list of those that build on it, and a class's needs are the levels that
-  were looked up for it. Working out those two from the definition is only tested.
+- "Harder" is each ability's list of those that build on it. Working that out from the prerequisites
+  is only tested.
 - Two names are the same if they have the same key. Which spellings share a key is only tested.
 
 ## What's only tested

@@ -38,6 +38,9 @@ pub type Progression {
   // The index lists each ability's name at its position.
   claim @ability_index.keys().size == @abilities.size
   claim every at, ability in @abilities { @ability_index.keys()[at] == key(ability.name) }
+  // So does the settings' index.
+  claim @setting_index.keys().size == @settings.size
+  claim every at, setting in @settings { @setting_index.keys()[at] == key(setting) }
   // Each ability is in its own skill's strand, and in no other.
   claim every skill: Skill {
     @strands.at(skill) == @abilities.filter(ability => ability.skill == skill)
@@ -91,6 +94,20 @@ spec fn is_as_written(
     }
 }
 
+// `levels` has the key of each level's name, by its rank.
+spec fn needs_as_written(class: Class, written: ClassDefinition, levels: [Text]) -> Bool {
+  opaque
+  class.name == written.name
+    and every skill: Skill {
+      written.needs.at(skill) is none or any needed in class.requirements { needed.skill == skill }
+    }
+    and every needed in class.requirements { is_needed(needed, written, levels) }
+}
+
+spec fn is_needed(needed: Requirement, written: ClassDefinition, levels: [Text]) -> Bool {
+  written.needs.at(needed.skill) is some(name) and levels.get(needed.level.rank) == key(name)
+}
+
 pub fn Progression.new(definition: Definition) -> Progression
     fails NameProblem | ProgressionProblem {
   // Each ability has the skill, the level, the permission and the need that the teachers wrote.
@@ -102,6 +119,13 @@ pub fn Progression.new(definition: Definition) -> Progression
         is_as_written(ability, written, definition)
           and key(ability.level.name) == key(written.level)
       }
+  }
+
+  // Each class is in the teachers' order, and needs just the levels that they wrote.
+  claim if succeeds {
+    result.classes.size == definition.classes.size and every at, written in definition.classes {
+      needs_as_written(result.classes[at], written, definition.levels.map(level => key(level.name)))
+    }
   }
 
   setting_index = Index.of(:setting, definition.settings)
@@ -122,6 +146,7 @@ pub fn Progression.new(definition: Definition) -> Progression
 
   _ = Index.of(:class, definition.classes.map(class => class.name))
   classes = definition.classes.map(written => resolve_class(written, abilities, level_index))
+  prove level_index.keys() == definition.levels.map(level => key(level.name))
   check_class_order(classes)
 
   Progression {
@@ -136,7 +161,11 @@ pub fn Progression.new(definition: Definition) -> Progression
 }
 
 // Returns the setting's name as the progression spells it.
-internal fn Progression.setting(self, name: Str) -> Str { @settings[@setting_index.position(name)] }
+internal fn Progression.setting(self, name: Str) -> Str {
+  claim if succeeds { @settings.has(result) and key(result) == key(name) }
+
+  @settings[@setting_index.position(name)]
+}
 
 internal spec fn Progression.ability_keys(self) -> [Text] { @ability_index.keys() }
 
@@ -212,8 +241,15 @@ fn check_prerequisite(ability: Ability, prerequisite: Ability) {
 }
 
 fn resolve_class(written: ClassDefinition, abilities: [Ability], level_index: Index) -> Class {
+  claim if succeeds { needs_as_written(result, written, level_index.keys()) }
+
   var requirements = List<Requirement>()
-  for skill in Skill.all {
+  for done, skill in Skill.all {
+    invariant every needed in requirements { is_needed(needed, written, level_index.keys()) }
+    invariant every earlier in Skill.all[..done] {
+      written.needs.at(earlier) is none or any needed in requirements { needed.skill == earlier }
+    }
+
     name = written.needs.at(skill) else continue
     rank = level_index.position(name)
     ability = abilities.first_where(

@@ -90,6 +90,8 @@ pub fn Records.add_occasion(edit self, occasion: Occasion) fails NameProblem {
     @occasions.last() is some(listed)
       and listed.name == occasion.name
       and listed.date == occasion.date
+      and key(listed.setting) == key(occasion.setting)
+      and @progression.settings.has(listed.setting)
   }
 
   setting: Text = @progression.setting(occasion.setting)
