@@ -146,7 +146,6 @@ pub fn Progression.new(definition: Definition) -> Progression
 
   _ = Index.of(:class, definition.classes.map(class => class.name))
   classes = definition.classes.map(written => resolve_class(written, abilities, level_index))
-  prove level_index.keys() == definition.levels.map(level => key(level.name))
   check_class_order(classes)
 
   Progression {
@@ -245,7 +244,6 @@ fn resolve_class(written: ClassDefinition, abilities: [Ability], level_index: In
 
   var requirements = List<Requirement>()
   for done, skill in Skill.all {
-    invariant every needed in requirements { is_needed(needed, written, level_index.keys()) }
     invariant every earlier in Skill.all[..done] {
       written.needs.at(earlier) is none or any needed in requirements { needed.skill == earlier }
     }

@@ -102,6 +102,4 @@ proof fn met_from_last_needed(pieces: [Piece], newest_first: [Piece], last: Size
 proof fn showings_ignore_order(one: [Piece], other: [Piece]) {
   require is_permutation(other, one)
   claim has_showing_but_for_one_day(one) == has_showing_but_for_one_day(other)
-
-  prove every piece: Piece { one.has(piece) == other.has(piece) }
 }
