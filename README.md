@@ -90,7 +90,7 @@ Of every placement that the library returns:
   settings, reading from the newest back.
 - Such an ability is settled exactly when every occasion since its deciding evidence began agrees,
   and, for a not yet, no harder ability has been shown on or after that day, and it has been not yet
-  on two different days since any recent showing of its own.
+  on two different days from the day of each recent showing of its own.
 - A skill's profile depends on no other skill's evidence. So writing can't lower a speaking level.
 - An ability that counts without enough evidence of its own is marked as inferred, and names a harder
   one that's shown. That only happens where it's permitted, and never against a recent not yet. A
@@ -104,8 +104,9 @@ Of every placement that the library returns:
 ## Where the proofs stop
 
 - They begin at a `Definition` and at calls of `Records`, and end at a `Placement`. They don't cover
-  reading or printing, or show that a call never panics. A `Learner` can only come from
-  `Records`, but it's up to you to place them on the progression that those records were made with.
+  reading or printing, or show that a call never panics.
+- A `Learner` can only come from `Records`, but it's up to you to place them on the progression that
+  those records were made with.
 - "Harder" is each ability's list of those that build on it. Working that out from the prerequisites
   is only tested.
 - Two names are the same if they have the same key. Which spellings share a key is only tested.
@@ -119,7 +120,8 @@ all vary (src/generated.tests):
   date and not observed, which classes are still open, and which abilities are suggested, why and in
   what order.
 - Each suggestion asks for just enough showings, and following the suggestions settles every
-  placement. That's as of one day, since evidence that grows too old can unsettle it again.
+  placement. That's for showings on later days than the rest, and as of one day, since evidence that
+  grows too old can unsettle it again.
 - One bad day after a good run is flagged and suggested, and rules out no level. A bad day for every
   ability that's unsettled changes no status, level or class that was settled.
 - The order of the rows, and more teachers who agree, change no status, class or suggestion.
@@ -127,5 +129,5 @@ all vary (src/generated.tests):
 - Prerequisites that cross skills, go up a level or go in a circle are refused.
 
 On examples: a progression's other checks, matching names, reading the files, the rest of what's
-printed, and exit codes. The largest test has 1,000 learners and 600,000 observations, which take
-about a second and 300 MB.
+printed, exit codes, and using the library from another project. The largest test has 1,000 learners
+and 600,000 observations, which take about a second and 300 MB.
